@@ -1,0 +1,16 @@
+# Notes
+
+## Open questions about the spec
+- **Can an entry be added by its new key alone?** Here it can't. It would have no old key, so abandoning the change would lose it. An entry is added by its old key, and answers to its new one at once.
+- **What if a write changes what the function gives?** Here the entry moves to its new key, and may collide there. Otherwise an entry's key would depend on when it happened to convert.
+- **Is a hit by new key final?** Not while entries remain unconverted, since one of them may yet land on that key. The hit is given anyway, because the spec only holds back misses.
+- **What is a ruling?** The spec doesn't say. Here it either keeps one entry and hands the others back, or gives one entry a different new key.
+
+## Rules that must always hold
+1. Every entry exists exactly once. Nothing that the map does by itself loses, doubles or alters one.
+2. What I write through either key, I read through both.
+3. I'm never told that a new key has no entry while any entry remains unconverted.
+4. Entries that land on the same new key wait for my ruling. The map never picks a winner.
+5. The change can't be completed while a collision is unresolved, or an entry is unconverted.
+6. Abandoning gives me back every entry under its old key, with all that I wrote.
+7. No call makes me wait for the whole map to convert, or to convert back.

@@ -1,0 +1,2 @@
+# rekey
+A map that moves from one key scheme to another while it's in use.
