@@ -1,0 +1,46 @@
+// Holds the converted entries, each of which has one old key and one new key of its own.
+
+// The entry at each position of `by_new` has the old key at the same position of `old_keys`. Both
+// add at the end, and fill a gap with their last item, so they stay in step. That stores each key
+// once, and leaves `by_new` as the plain Map that a completed change hands over.
+pub type Paired<Old: Key + Copy + Owned, New: Key + Copy + Owned, V: Owned> {
+  old_keys: Set<Old>,
+  by_new: Map<New, V>,
+}
+
+// Makes room for `capacity` entries, so that adding one never has to move all the others.
+pub fn Paired.new(capacity: Size) -> Paired<Old, New, V> {
+  var old_keys = Set<Old>(), by_new = Map<New, V>()
+  old_keys.reserve(capacity)
+  by_new.reserve(capacity)
+  Paired { old_keys, by_new }
+}
+
+pub fn Paired.size(self) -> Size { @by_new.size }
+
+pub fn Paired.get(self, old_key: read Old) -> read V? {
+  @by_new.value_at(try @old_keys.position(old_key))
+}
+
+pub fn Paired.get_by_new(self, new_key: read New) -> read V? { @by_new.get(new_key) }
+
+pub fn Paired.new_key_of(self, old_key: read Old) -> read New? {
+  @by_new.key_at(try @old_keys.position(old_key))
+}
+
+pub fn Paired.old_key_of(self, new_key: read New) -> read Old? {
+  @old_keys.key_at(try @by_new.position(new_key))
+}
+
+pub fn Paired.add(edit self, take old_key: Old, take new_key: New, take value: V) {
+  require @new_key_of(old_key) is none, @old_key_of(new_key) is none
+
+  @old_keys.put(old_key)
+  _ = @by_new.put(new_key, value)
+}
+
+pub fn Paired.remove(edit self, old_key: read Old) -> V? {
+  new_key = copy try @new_key_of(old_key)
+  @old_keys.swap_remove(old_key)
+  @by_new.swap_remove(new_key)
+}
