@@ -1,0 +1,48 @@
+data Account { number: Int, balance: Int = 0 }
+
+type Accounts = ChangingMap<Text, Int, Account>
+
+fn number_of(_name: Str, account: Account) -> Int { account.number }
+
+fn accounts(numbers: [(Str, Int)]) -> Accounts {
+  ChangingMap.new(Map.of(numbers, ((name, number)) => (copy name, Account { number })), number_of)
+}
+
+test "an entry converts when it's touched, and not when it's peeked at" {
+  var map = accounts([("ann", 1), ("bo", 2)])
+  expect map.peek("ann") == Account { number: 1 }
+  expect map.get_by_new(1) fails :not_yet_known
+
+  expect map.get("ann") == Account { number: 1 }
+  expect map.get_by_new(1) == Account { number: 1 }
+  expect map.new_key_of("ann") == 1 and map.old_key_of(1) == "ann"
+  expect map.new_key_of("bo") is none and map.get("nobody") is none
+}
+
+test "a batch converts as many entries as it's asked to" {
+  var map = accounts([("ann", 1), ("bo", 2), ("cy", 3)])
+  map.convert(0)
+  expect map.progress().unconverted == 3
+  map.convert(2)
+  expect map.progress() == Progress { unconverted: 1, converted: 2, set_aside: 0, collisions: 0 }
+  map.convert(1_000_000_000_000)
+  expect map.progress().converted == 3 and map.size() == 3
+}
+
+test "a miss is only definite once every entry is converted" {
+  var map = accounts([("ann", 1), ("bo", 2)])
+  map.convert(1)
+  expect map.get_by_new(9) fails :not_yet_known
+  expect map.old_key_of(9) fails :not_yet_known
+  map.convert(1)
+  expect map.get_by_new(9) is none and map.old_key_of(9) is none
+  expect accounts([]).get_by_new(9) is none
+}
+
+test "entries that collide answer only to their old keys" {
+  var map = accounts([("ann", 1), ("anne", 1), ("bo", 2)])
+  map.convert(3)
+  expect map.get_by_new(1) fails :collision
+  expect map.get("ann") == Account { number: 1 } and map.get("anne") == Account { number: 1 }
+  expect "{map.progress()}" == "1 of 3 converted, 2 set aside in 1 collision"
+}
