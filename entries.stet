@@ -17,7 +17,7 @@ pub fn Entries.new(take unconverted: Map<Old, V>) -> Entries<Old, New, V> {
 
 pub fn Entries.size(self) -> Int { @unconverted.size + @converted.size() + @set_aside.size() }
 
-pub fn Entries.get(self, old_key: read Old) -> read V? {
+pub fn Entries.get(self, old_key: read Old) -> edit V? {
   @converted.get(old_key) else @set_aside.get(old_key) else @unconverted.get(old_key)
 }
 
@@ -59,6 +59,7 @@ pub fn Entries.remove(edit self, old_key: read Old) -> V? {
 
 // Moves an entry to a new key, from wherever it is.
 pub fn Entries.move_to(edit self, take old_key: Old, take new_key: New) {
+  if @new_key_of(old_key) is some(current) and current == new_key { return }
   value = @remove(old_key) else never
   @add(old_key, new_key, value)
 }

@@ -18,7 +18,7 @@ pub fn Paired.new(capacity: Size) -> Paired<Old, New, V> {
 
 pub fn Paired.size(self) -> Size { @by_new.size }
 
-pub fn Paired.get(self, old_key: read Old) -> read V? {
+pub fn Paired.get(self, old_key: read Old) -> edit V? {
   @by_new.value_at(try @old_keys.position(old_key))
 }
 

@@ -65,9 +65,7 @@ pub fn ChangingMap.convert(edit self, limit: Size) {
 
 // Converts one entry, if it exists and is still unconverted.
 pub fn ChangingMap.touch(edit self, old_key: read Old) {
-  value = @entries.unconverted.get(old_key) else return
-  new_key = @new_key_for(old_key, value)
-  @entries.move_to(old_key, new_key)
+  if @entries.unconverted.has(old_key) { refile(edit @entries, @new_key_for, old_key) }
 }
 
 // Touches an entry, and returns a copy of its value. For a value that's large or can't be copied,
@@ -99,8 +97,68 @@ pub fn ChangingMap.old_key_of(self, new_key: read New) -> read Old? fails NoAnsw
   none
 }
 
+// Adds or replaces an entry, and converts it. Returns the value that it replaced.
+pub fn ChangingMap.put(edit self, take old_key: Old, take value: V) -> ignorable V? {
+  new_key = @new_key_for(old_key, value)
+  if edit @entries.get(old_key) is some(stored) {
+    previous = replace(edit stored, value)
+    @entries.move_to(old_key, new_key)
+    return previous
+  }
+
+  @entries.add(old_key, new_key, value)
+  none
+}
+
+// Lets `change` edit an entry's value in place, and then moves the entry to the new key that the
+// value calls for, even if `change` failed partway. Returns false if there's no such entry.
+pub fn ChangingMap.update<Old, New, V, E>(
+  edit self,
+  old_key: read Old,
+  change: fn(edit V) fails E,
+) -> Bool fails E {
+  edit value = @entries.get(old_key) else return false
+  change(edit value) catch failure {
+    refile(edit @entries, @new_key_for, old_key)
+    fail failure
+  }
+
+  refile(edit @entries, @new_key_for, old_key)
+  true
+}
+
+// Updates the entry that `get_by_new` finds. False is a definite miss.
+pub fn ChangingMap.update_by_new<Old, New, V, E>(
+  edit self,
+  new_key: read New,
+  change: fn(edit V) fails E,
+) -> Bool fails NoAnswer | E {
+  old_key = copy @old_key_of(new_key) else return false
+  @update(old_key, change)
+}
+
+// Removes an entry and returns its value. If that leaves just one entry in a collision, the
+// collision is resolved.
+pub fn ChangingMap.remove(edit self, old_key: read Old) -> ignorable V? { @entries.remove(old_key) }
+
+// Removes the entry that `get_by_new` finds. None is a definite miss.
+pub fn ChangingMap.remove_by_new(edit self, new_key: read New) -> ignorable V? fails NoAnswer {
+  old_key = copy try @old_key_of(new_key)
+  @remove(old_key)
+}
+
 // Given a key that no converted entry has, fails if any other entry has it or may turn out to.
 fn ChangingMap.confirm_miss(self, new_key: read New) fails NoAnswer {
   if @entries.set_aside.group(new_key) is not none { fail :collision }
   if not @entries.unconverted.is_empty() { fail :not_yet_known }
+}
+
+// Moves an entry to the new key that its value calls for.
+fn refile<Old: Key + Copy + Owned, New: Key + Copy + Owned, V: Owned>(
+  edit entries: Entries<Old, New, V>,
+  new_key_for: fn(Old, V) -> New,
+  old_key: read Old,
+) {
+  new_key = new_key_for(old_key, entries.get(old_key) else never)
+  entries.move_to(old_key, new_key)
 }

@@ -13,7 +13,7 @@ pub fn SetAside.size(self) -> Size { @entries.size }
 
 pub fn SetAside.group_count(self) -> Size { @groups.size }
 
-pub fn SetAside.get(self, old_key: read Old) -> read V? { (try @entries.get(old_key)).value }
+pub fn SetAside.get(self, old_key: read Old) -> edit V? { (try @entries.get(old_key)).value }
 
 pub fn SetAside.new_key_of(self, old_key: read Old) -> read New? {
   (try @entries.get(old_key)).new_key
