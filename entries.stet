@@ -26,6 +26,10 @@ pub fn Entries.new_key_of(self, old_key: read Old) -> read New? {
   @converted.new_key_of(old_key) else @set_aside.new_key_of(old_key)
 }
 
+pub fn Entries.is_taken(self, new_key: read New) -> Bool {
+  @converted.old_key_of(new_key) is not none or @set_aside.group(new_key) is not none
+}
+
 // Adds an entry under both keys. If the new key is taken, all who want it are set aside.
 pub fn Entries.add(edit self, take old_key: Old, take new_key: New, take value: V) {
   if @converted.old_key_of(new_key) is some(holder) {

@@ -4,9 +4,10 @@
 pub module
 
 import ./entries { Entries }
+import ./scheme { Scheme }
 
 pub type ChangingMap<Old: Key + Copy + Owned, New: Key + Copy + Owned, V: Owned> {
-  new_key_for: fn(Old, V) -> New,
+  scheme: Scheme<Old, New, V>,
   entries: Entries<Old, New, V>,
 }
 
@@ -34,13 +35,28 @@ NoAnswer is Shown {
   }
 }
 
+// Two or more entries that have landed on one new key.
+pub data Collision<Old, New> { new_key: New, old_keys: List<Old> }
+
+// Why a ruling was refused.
+pub type BadRuling = not_in_collision | key_taken
+
+BadRuling is Shown {
+  fn text(self) -> Text {
+    match self {
+      :not_in_collision => "that entry isn't waiting for a ruling"
+      :key_taken => "another entry already has that key"
+    }
+  }
+}
+
 // Begins the change, without converting or copying any entry. `new_key_for` gives an entry's new
 // key from its old key and its value.
 pub fn ChangingMap.new(
   take map: Map<Old, V>,
   take new_key_for: fn(Old, V) -> New,
 ) -> ChangingMap<Old, New, V> {
-  ChangingMap { new_key_for, entries: Entries.new(map) }
+  ChangingMap { scheme: Scheme { new_key_for }, entries: Entries.new(map) }
 }
 
 pub fn ChangingMap.size(self) -> Int { @entries.size() }
@@ -50,7 +66,7 @@ pub fn ChangingMap.progress(self) -> Progress {
     unconverted: @entries.unconverted.size,
     converted: @entries.converted.size(),
     set_aside: @entries.set_aside.size(),
-    collisions: @entries.set_aside.group_count(),
+    collisions: @entries.set_aside.groups.size,
   }
 }
 
@@ -65,7 +81,7 @@ pub fn ChangingMap.convert(edit self, limit: Size) {
 
 // Converts one entry, if it exists and is still unconverted.
 pub fn ChangingMap.touch(edit self, old_key: read Old) {
-  if @entries.unconverted.has(old_key) { refile(edit @entries, @new_key_for, old_key) }
+  if @entries.unconverted.has(old_key) { refile(edit @entries, @scheme, old_key) }
 }
 
 // Touches an entry, and returns a copy of its value. For a value that's large or can't be copied,
@@ -99,7 +115,7 @@ pub fn ChangingMap.old_key_of(self, new_key: read New) -> read Old? fails NoAnsw
 
 // Adds or replaces an entry, and converts it. Returns the value that it replaced.
 pub fn ChangingMap.put(edit self, take old_key: Old, take value: V) -> ignorable V? {
-  new_key = @new_key_for(old_key, value)
+  new_key = @scheme.key_for(old_key, value)
   if edit @entries.get(old_key) is some(stored) {
     previous = replace(edit stored, value)
     @entries.move_to(old_key, new_key)
@@ -119,11 +135,11 @@ pub fn ChangingMap.update<Old, New, V, E>(
 ) -> Bool fails E {
   edit value = @entries.get(old_key) else return false
   change(edit value) catch failure {
-    refile(edit @entries, @new_key_for, old_key)
+    refile(edit @entries, @scheme, old_key)
     fail failure
   }
 
-  refile(edit @entries, @new_key_for, old_key)
+  refile(edit @entries, @scheme, old_key)
   true
 }
 
@@ -139,12 +155,52 @@ pub fn ChangingMap.update_by_new<Old, New, V, E>(
 
 // Removes an entry and returns its value. If that leaves just one entry in a collision, the
 // collision is resolved.
-pub fn ChangingMap.remove(edit self, old_key: read Old) -> ignorable V? { @entries.remove(old_key) }
+pub fn ChangingMap.remove(edit self, old_key: read Old) -> ignorable V? {
+  _ = @scheme.assigned.swap_remove(old_key)
+  @entries.remove(old_key)
+}
 
 // Removes the entry that `get_by_new` finds. None is a definite miss.
 pub fn ChangingMap.remove_by_new(edit self, new_key: read New) -> ignorable V? fails NoAnswer {
   old_key = copy try @old_key_of(new_key)
   @remove(old_key)
+}
+
+// Returns `limit` of the collisions that wait for a ruling, or all of them if there are fewer.
+pub fn ChangingMap.collisions(self, limit: Size) -> List<Collision<Old, New>> {
+  groups = @entries.set_aside.groups
+  List.filled_by(min(limit, groups.size), at => {
+    Collision { new_key: groups.key_at(at), old_keys: groups.value_at(at).keys() }
+  })
+}
+
+// Returns the old keys of the entries that collide on this key. It's empty if there's no collision.
+pub fn ChangingMap.colliding_on(self, new_key: read New) -> List<Old> {
+  group = @entries.set_aside.group(new_key) else return []
+  group.keys()
+}
+
+// Rules that an entry keeps the key that it collided on. Its rivals are removed and returned, for
+// the caller to merge into it, put back with other values or discard.
+pub fn ChangingMap.keep_only(edit self, winner: read Old) -> List<(Old, V)> fails BadRuling {
+  new_key = @entries.set_aside.new_key_of(winner) else fail :not_in_collision
+  var losers = List<(Old, V)>()
+  for old_key in take @colliding_on(new_key) {
+    if old_key == winner { continue }
+    value = @remove(old_key) else never
+    losers.push((old_key, value))
+  }
+
+  losers
+}
+
+// Rules that an entry in a collision gets a different new key, which no entry has so far. It keeps
+// that key whatever is written to it, until it's removed or given another by a later ruling.
+pub fn ChangingMap.assign_key(edit self, take old_key: Old, take new_key: New) fails BadRuling {
+  if @entries.set_aside.new_key_of(old_key) is none { fail :not_in_collision }
+  if @entries.is_taken(new_key) { fail :key_taken }
+  @scheme.assigned[old_key] = new_key
+  @entries.move_to(old_key, new_key)
 }
 
 // Given a key that no converted entry has, fails if any other entry has it or may turn out to.
@@ -156,9 +212,9 @@ fn ChangingMap.confirm_miss(self, new_key: read New) fails NoAnswer {
 // Moves an entry to the new key that its value calls for.
 fn refile<Old: Key + Copy + Owned, New: Key + Copy + Owned, V: Owned>(
   edit entries: Entries<Old, New, V>,
-  new_key_for: fn(Old, V) -> New,
+  scheme: Scheme<Old, New, V>,
   old_key: read Old,
 ) {
-  new_key = new_key_for(old_key, entries.get(old_key) else never)
+  new_key = scheme.key_for(old_key, entries.get(old_key) else never)
   entries.move_to(old_key, new_key)
 }

@@ -97,3 +97,52 @@ test "values needn't be copyable" {
   expect map.put("anne", Session { number: 1 }) is none
   expect map.remove("ann")?.number == 1 and map.get_by_new(1)?.number == 1
 }
+
+fn three_who_collide() -> Accounts {
+  var map = accounts([("ann", 1), ("anne", 1), ("annie", 1), ("bo", 2)])
+  map.convert(4)
+  map
+}
+
+test "collisions are listed a few at a time" {
+  var map = three_who_collide()
+  map.put("bob", Account { number: 2 })
+  expect map.collisions(0).is_empty() and map.collisions(1).size == 1
+  expect map.collisions(9).map(found => (found.new_key, found.old_keys.sorted())).sorted()
+    == [(1, ["ann", "anne", "annie"]), (2, ["bo", "bob"])]
+
+  expect map.colliding_on(2).sorted() == ["bo", "bob"] and map.colliding_on(3).is_empty()
+}
+
+test "a ruling for one entry hands back its rivals" {
+  var map = three_who_collide()
+  losers = map.keep_only("anne")
+  expect losers.map(((name, _)) => name).sorted() == ["ann", "annie"]
+  expect map.old_key_of(1) == "anne" and map.size() == 2
+
+  expect map.keep_only("anne") fails :not_in_collision
+  expect map.keep_only("nobody") fails :not_in_collision
+}
+
+test "a ruling can only give an entry a key that's free" {
+  var map = three_who_collide()
+  expect map.assign_key("ann", 1) fails :key_taken
+  expect map.assign_key("ann", 2) fails :key_taken
+  expect map.assign_key("bo", 3) fails :not_in_collision
+
+  map.assign_key("ann", 3)
+  expect map.get_by_new(1) fails :collision
+  map.assign_key("anne", 4)
+  expect map.old_key_of(3) == "ann" and map.old_key_of(4) == "anne" and map.old_key_of(1) == "annie"
+}
+
+test "an assigned key outlasts a write, but not a removal" {
+  var map = three_who_collide()
+  map.assign_key("ann", 3)
+  map.put("ann", Account { number: 1, balance: 5 })
+  expect map.get_by_new(3)?.balance == 5
+
+  map.remove("ann")
+  map.put("ann", Account { number: 7 })
+  expect map.new_key_of("ann") == 7
+}

@@ -4,14 +4,12 @@ type Waiting<New, V> { new_key: New, value: V }
 
 pub type SetAside<Old: Key + Copy + Owned, New: Key + Copy + Owned, V: Owned> {
   entries: Map<Old, Waiting<New, V>>,
-  groups: Map<New, Set<Old>>,
+  pub readonly groups: Map<New, Set<Old>>,
 }
 
 pub fn SetAside.new() -> SetAside<Old, New, V> { SetAside { entries: Map(), groups: Map() } }
 
 pub fn SetAside.size(self) -> Size { @entries.size }
-
-pub fn SetAside.group_count(self) -> Size { @groups.size }
 
 pub fn SetAside.get(self, old_key: read Old) -> edit V? { (try @entries.get(old_key)).value }
 

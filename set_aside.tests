@@ -3,7 +3,7 @@ test "a group lasts as long as it has an entry" {
   aside.add("ann", 1, 10)
   aside.add("bo", 2, 20)
   aside.add("anne", 1, 30)
-  expect aside.size() == 3 and aside.group_count() == 2
+  expect aside.size() == 3 and aside.groups.size == 2
   expect aside.group(1)?.keys() == ["ann", "anne"]
   expect aside.get("anne") == 30 and aside.new_key_of("anne") == 1
 
@@ -11,5 +11,5 @@ test "a group lasts as long as it has an entry" {
   expect aside.group(1)?.keys() == ["anne"]
 
   expect aside.remove("anne") == 30
-  expect aside.group(1) is none and aside.size() == 1 and aside.group_count() == 1
+  expect aside.group(1) is none and aside.size() == 1 and aside.groups.size == 1
 }

@@ -1,0 +1,11 @@
+// Says which new key an entry should have.
+
+// A key that a ruling assigned takes the place of the function's.
+pub data Scheme<Old: Key + Copy + Owned, New: Key + Copy + Owned, V: Owned> {
+  new_key_for: fn(Old, V) -> New,
+  assigned: Map<Old, New> = Map(),
+}
+
+pub fn Scheme.key_for(self, old_key: read Old, value: read V) -> New {
+  if @assigned.get(old_key) is some(new_key) { new_key } else { @new_key_for(old_key, value) }
+}
