@@ -67,3 +67,10 @@ pub fn Entries.move_to(edit self, take old_key: Old, take new_key: New) {
   value = @remove(old_key) else never
   @add(old_key, new_key, value)
 }
+
+// Returns the entries under their new keys, and leaves nothing behind.
+pub fn Entries.take_converted(edit self) -> Map<New, V> {
+  require @unconverted.is_empty(), @set_aside.size() == 0
+
+  replace(edit @converted, Paired.new(0)).into_map()
+}

@@ -44,3 +44,6 @@ pub fn Paired.remove(edit self, old_key: read Old) -> V? {
   @old_keys.swap_remove(old_key)
   @by_new.swap_remove(new_key)
 }
+
+// Drops the old keys.
+pub fn Paired.into_map(take self) -> Map<New, V> { take @by_new }

@@ -9,7 +9,12 @@ import ./scheme { Scheme }
 pub type ChangingMap<Old: Key + Copy + Owned, New: Key + Copy + Owned, V: Owned> {
   scheme: Scheme<Old, New, V>,
   entries: Entries<Old, New, V>,
+  pub readonly stage: Stage = :changing,
 }
+
+// A change has ended once it has handed its entries over as a plain Map. Using it after that is a
+// bug, and panics, since a read would miss entries that exist and a write would be lost.
+pub type Stage = changing | ended
 
 // Every entry is counted in exactly one of the first three. `collisions` is the number of new keys
 // that the entries which are set aside have landed on.
@@ -50,6 +55,18 @@ BadRuling is Shown {
   }
 }
 
+// Why the change can't be completed. A number counts the collisions or the entries that remain.
+pub type Unfinished = collisions(Size) | unconverted(Size)
+
+Unfinished is Shown {
+  fn text(self) -> Text {
+    match self {
+      :collisions(count) => "{count.with_noun("collision", "collisions")} still to resolve"
+      :unconverted(count) => "{count.with_noun("entry", "entries")} still to convert"
+    }
+  }
+}
+
 // Begins the change, without converting or copying any entry. `new_key_for` gives an entry's new
 // key from its old key and its value.
 pub fn ChangingMap.new(
@@ -59,9 +76,15 @@ pub fn ChangingMap.new(
   ChangingMap { scheme: Scheme { new_key_for }, entries: Entries.new(map) }
 }
 
-pub fn ChangingMap.size(self) -> Int { @entries.size() }
+pub fn ChangingMap.size(self) -> Int {
+  require @stage is not :ended
+
+  @entries.size()
+}
 
 pub fn ChangingMap.progress(self) -> Progress {
+  require @stage is not :ended
+
   Progress {
     unconverted: @entries.unconverted.size,
     converted: @entries.converted.size(),
@@ -72,6 +95,8 @@ pub fn ChangingMap.progress(self) -> Progress {
 
 // Converts `limit` entries, or all that remain if there are fewer.
 pub fn ChangingMap.convert(edit self, limit: Size) {
+  require @stage is not :ended
+
   for _ in 0..min(limit, @entries.unconverted.size) {
     // Taking the last one leaves no gap to fill.
     old_key = copy @entries.unconverted.key_at(@entries.unconverted.size - 1)
@@ -81,26 +106,40 @@ pub fn ChangingMap.convert(edit self, limit: Size) {
 
 // Converts one entry, if it exists and is still unconverted.
 pub fn ChangingMap.touch(edit self, old_key: read Old) {
+  require @stage is not :ended
+
   if @entries.unconverted.has(old_key) { refile(edit @entries, @scheme, old_key) }
 }
 
 // Touches an entry, and returns a copy of its value. For a value that's large or can't be copied,
 // call `touch` and then `peek`.
 pub fn ChangingMap.get<Old, New, V: Owned + Copy>(edit self, old_key: read Old) -> V? {
+  require @stage is not :ended
+
   @touch(old_key)
   copy try @entries.get(old_key)
 }
 
 // Returns an entry's value without converting the entry or copying the value.
-pub fn ChangingMap.peek(self, old_key: read Old) -> read V? { @entries.get(old_key) }
+pub fn ChangingMap.peek(self, old_key: read Old) -> read V? {
+  require @stage is not :ended
+
+  @entries.get(old_key)
+}
 
 // Returns the key that an entry has landed on, even if it's in a collision there. It's none if the
 // entry is unconverted, or doesn't exist.
-pub fn ChangingMap.new_key_of(self, old_key: read Old) -> read New? { @entries.new_key_of(old_key) }
+pub fn ChangingMap.new_key_of(self, old_key: read Old) -> read New? {
+  require @stage is not :ended
+
+  @entries.new_key_of(old_key)
+}
 
 // Returns the value of the entry that has this new key. None is a definite miss, and a miss that
 // isn't definite fails.
 pub fn ChangingMap.get_by_new(self, new_key: read New) -> read V? fails NoAnswer {
+  require @stage is not :ended
+
   if @entries.converted.get_by_new(new_key) is some(value) { return value }
   @confirm_miss(new_key)
   none
@@ -108,6 +147,8 @@ pub fn ChangingMap.get_by_new(self, new_key: read New) -> read V? fails NoAnswer
 
 // Returns the old key of the entry that `get_by_new` finds, and misses or fails as that does.
 pub fn ChangingMap.old_key_of(self, new_key: read New) -> read Old? fails NoAnswer {
+  require @stage is not :ended
+
   if @entries.converted.old_key_of(new_key) is some(old_key) { return old_key }
   @confirm_miss(new_key)
   none
@@ -115,6 +156,8 @@ pub fn ChangingMap.old_key_of(self, new_key: read New) -> read Old? fails NoAnsw
 
 // Adds or replaces an entry, and converts it. Returns the value that it replaced.
 pub fn ChangingMap.put(edit self, take old_key: Old, take value: V) -> ignorable V? {
+  require @stage is not :ended
+
   new_key = @scheme.key_for(old_key, value)
   if edit @entries.get(old_key) is some(stored) {
     previous = replace(edit stored, value)
@@ -133,6 +176,8 @@ pub fn ChangingMap.update<Old, New, V, E>(
   old_key: read Old,
   change: fn(edit V) fails E,
 ) -> Bool fails E {
+  require @stage is not :ended
+
   edit value = @entries.get(old_key) else return false
   change(edit value) catch failure {
     refile(edit @entries, @scheme, old_key)
@@ -149,6 +194,8 @@ pub fn ChangingMap.update_by_new<Old, New, V, E>(
   new_key: read New,
   change: fn(edit V) fails E,
 ) -> Bool fails NoAnswer | E {
+  require @stage is not :ended
+
   old_key = copy @old_key_of(new_key) else return false
   @update(old_key, change)
 }
@@ -156,18 +203,24 @@ pub fn ChangingMap.update_by_new<Old, New, V, E>(
 // Removes an entry and returns its value. If that leaves just one entry in a collision, the
 // collision is resolved.
 pub fn ChangingMap.remove(edit self, old_key: read Old) -> ignorable V? {
+  require @stage is not :ended
+
   _ = @scheme.assigned.swap_remove(old_key)
   @entries.remove(old_key)
 }
 
 // Removes the entry that `get_by_new` finds. None is a definite miss.
 pub fn ChangingMap.remove_by_new(edit self, new_key: read New) -> ignorable V? fails NoAnswer {
+  require @stage is not :ended
+
   old_key = copy try @old_key_of(new_key)
   @remove(old_key)
 }
 
 // Returns `limit` of the collisions that wait for a ruling, or all of them if there are fewer.
 pub fn ChangingMap.collisions(self, limit: Size) -> List<Collision<Old, New>> {
+  require @stage is not :ended
+
   groups = @entries.set_aside.groups
   List.filled_by(min(limit, groups.size), at => {
     Collision { new_key: groups.key_at(at), old_keys: groups.value_at(at).keys() }
@@ -176,6 +229,8 @@ pub fn ChangingMap.collisions(self, limit: Size) -> List<Collision<Old, New>> {
 
 // Returns the old keys of the entries that collide on this key. It's empty if there's no collision.
 pub fn ChangingMap.colliding_on(self, new_key: read New) -> List<Old> {
+  require @stage is not :ended
+
   group = @entries.set_aside.group(new_key) else return []
   group.keys()
 }
@@ -183,6 +238,8 @@ pub fn ChangingMap.colliding_on(self, new_key: read New) -> List<Old> {
 // Rules that an entry keeps the key that it collided on. Its rivals are removed and returned, for
 // the caller to merge into it, put back with other values or discard.
 pub fn ChangingMap.keep_only(edit self, winner: read Old) -> List<(Old, V)> fails BadRuling {
+  require @stage is not :ended
+
   new_key = @entries.set_aside.new_key_of(winner) else fail :not_in_collision
   var losers = List<(Old, V)>()
   for old_key in take @colliding_on(new_key) {
@@ -197,10 +254,26 @@ pub fn ChangingMap.keep_only(edit self, winner: read Old) -> List<(Old, V)> fail
 // Rules that an entry in a collision gets a different new key, which no entry has so far. It keeps
 // that key whatever is written to it, until it's removed or given another by a later ruling.
 pub fn ChangingMap.assign_key(edit self, take old_key: Old, take new_key: New) fails BadRuling {
+  require @stage is not :ended
+
   if @entries.set_aside.new_key_of(old_key) is none { fail :not_in_collision }
   if @entries.is_taken(new_key) { fail :key_taken }
   @scheme.assigned[old_key] = new_key
   @entries.move_to(old_key, new_key)
+}
+
+// Completes the change: drops the old keys, and returns the entries under their new ones. A refusal
+// changes nothing.
+pub fn ChangingMap.finish(edit self) -> Map<New, V> fails Unfinished {
+  require @stage is not :ended
+
+  progress = @progress()
+  if progress.collisions > 0 { fail :collisions(progress.collisions) }
+  if progress.unconverted > 0 { fail :unconverted(progress.unconverted) }
+
+  @stage = :ended
+  @scheme.assigned = Map()
+  @entries.take_converted()
 }
 
 // Given a key that no converted entry has, fails if any other entry has it or may turn out to.

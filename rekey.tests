@@ -1,3 +1,6 @@
+import sim
+import tasks
+
 data Account { number: Int, balance: Int = 0 }
 
 type Accounts = ChangingMap<Text, Int, Account>
@@ -145,4 +148,27 @@ test "an assigned key outlasts a write, but not a removal" {
   map.remove("ann")
   map.put("ann", Account { number: 7 })
   expect map.new_key_of("ann") == 7
+}
+
+test "completion is refused until every entry is converted and every collision is resolved" {
+  var map = accounts([("ann", 1), ("anne", 1), ("bo", 2)])
+  expect map.finish() fails :unconverted(3)
+  map.convert(3)
+  expect map.finish() fails :collisions(1)
+
+  map.assign_key("anne", 3)
+  by_number = map.finish()
+  expect by_number.size == 3 and by_number[3] == Account { number: 1 }
+  expect map.stage is :ended
+}
+
+test "a change that has ended panics, and doesn't report a miss or accept a write" {
+  sim.allow_panics(1)
+  is_write = each(false, true)
+  expect tasks.isolated(() => {
+    var map = accounts([("ann", 1)])
+    map.convert(1)
+    _ = map.finish()
+    if is_write { _ = map.put("bo", Account { number: 2 }) } else { _ = map.get_by_new(1) }
+  }) fails tasks.StopReport { .. }
 }
