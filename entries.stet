@@ -17,16 +17,16 @@ pub fn Entries.new(take unconverted: Map<Old, V>) -> Entries<Old, New, V> {
 
 pub fn Entries.size(self) -> Int { @unconverted.size + @converted.size() + @set_aside.size() }
 
-pub fn Entries.get(self, old_key: read Old) -> edit V? {
+pub fn Entries.get(self, old_key: Old) -> edit V? {
   @converted.get(old_key) else @set_aside.get(old_key) else @unconverted.get(old_key)
 }
 
 // Returns the key that an entry has landed on, whether or not it has that key to itself.
-pub fn Entries.new_key_of(self, old_key: read Old) -> read New? {
+pub fn Entries.new_key_of(self, old_key: Old) -> read New? {
   @converted.new_key_of(old_key) else @set_aside.new_key_of(old_key)
 }
 
-pub fn Entries.is_taken(self, new_key: read New) -> Bool {
+pub fn Entries.is_taken(self, new_key: New) -> Bool {
   @converted.old_key_of(new_key) is not none or @set_aside.group(new_key) is not none
 }
 
@@ -45,8 +45,12 @@ pub fn Entries.add(edit self, take old_key: Old, take new_key: New, take value: 
   }
 }
 
+pub fn Entries.add_unconverted(edit self, take old_key: Old, take value: V) {
+  _ = @unconverted.put(old_key, value)
+}
+
 // Removes an entry. If that leaves just one in a collision, that one gets the key.
-pub fn Entries.remove(edit self, old_key: read Old) -> V? {
+pub fn Entries.remove(edit self, old_key: Old) -> V? {
   if @unconverted.swap_remove(old_key) is some(value) { return value }
   if @converted.remove(old_key) is some(value) { return value }
 
@@ -66,6 +70,20 @@ pub fn Entries.move_to(edit self, take old_key: Old, take new_key: New) {
   if @new_key_of(old_key) is some(current) and current == new_key { return }
   value = @remove(old_key) else never
   @add(old_key, new_key, value)
+}
+
+// Takes the new key away from one of the entries that have one.
+pub fn Entries.unconvert_one(edit self) {
+  old_key = copy (@converted.last_key() else @set_aside.last_key() else never)
+  value = @remove(old_key) else never
+  @add_unconverted(old_key, value)
+}
+
+// Returns the entries under their old keys, and leaves nothing behind.
+pub fn Entries.take_unconverted(edit self) -> Map<Old, V> {
+  require @converted.size() == 0, @set_aside.size() == 0
+
+  replace(edit @unconverted, Map())
 }
 
 // Returns the entries under their new keys, and leaves nothing behind.

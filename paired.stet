@@ -18,18 +18,23 @@ pub fn Paired.new(capacity: Size) -> Paired<Old, New, V> {
 
 pub fn Paired.size(self) -> Size { @by_new.size }
 
-pub fn Paired.get(self, old_key: read Old) -> edit V? {
+pub fn Paired.get(self, old_key: Old) -> edit V? {
   @by_new.value_at(try @old_keys.position(old_key))
 }
 
-pub fn Paired.get_by_new(self, new_key: read New) -> read V? { @by_new.get(new_key) }
+pub fn Paired.get_by_new(self, new_key: New) -> read V? { @by_new.get(new_key) }
 
-pub fn Paired.new_key_of(self, old_key: read Old) -> read New? {
+pub fn Paired.new_key_of(self, old_key: Old) -> read New? {
   @by_new.key_at(try @old_keys.position(old_key))
 }
 
-pub fn Paired.old_key_of(self, new_key: read New) -> read Old? {
+pub fn Paired.old_key_of(self, new_key: New) -> read Old? {
   @old_keys.key_at(try @by_new.position(new_key))
+}
+
+// Returns the old key of the entry that's cheapest to remove.
+pub fn Paired.last_key(self) -> read Old? {
+  if @old_keys.is_empty() { none } else { @old_keys.key_at(@old_keys.size - 1) }
 }
 
 pub fn Paired.add(edit self, take old_key: Old, take new_key: New, take value: V) {
@@ -39,7 +44,7 @@ pub fn Paired.add(edit self, take old_key: Old, take new_key: New, take value: V
   _ = @by_new.put(new_key, value)
 }
 
-pub fn Paired.remove(edit self, old_key: read Old) -> V? {
+pub fn Paired.remove(edit self, old_key: Old) -> V? {
   new_key = copy try @new_key_of(old_key)
   @old_keys.swap_remove(old_key)
   @by_new.swap_remove(new_key)

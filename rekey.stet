@@ -14,7 +14,7 @@ pub type ChangingMap<Old: Key + Copy + Owned, New: Key + Copy + Owned, V: Owned>
 
 // A change has ended once it has handed its entries over as a plain Map. Using it after that is a
 // bug, and panics, since a read would miss entries that exist and a write would be lost.
-pub type Stage = changing | ended
+pub type Stage = changing | abandoning | ended
 
 // Every entry is counted in exactly one of the first three. `collisions` is the number of new keys
 // that the entries which are set aside have landed on.
@@ -29,13 +29,14 @@ Progress is Shown {
 }
 
 // Why a new key can't be answered with either an entry or a definite miss.
-pub type NoAnswer = not_yet_known | collision
+pub type NoAnswer = not_yet_known | collision | abandoned
 
 NoAnswer is Shown {
   fn text(self) -> Text {
     match self {
       :not_yet_known => "no entry has that key so far, but some are still unconverted"
       :collision => "several entries have that key, and are waiting for a ruling"
+      :abandoned => "the change has been abandoned, so only old keys work"
     }
   }
 }
@@ -56,13 +57,14 @@ BadRuling is Shown {
 }
 
 // Why the change can't be completed. A number counts the collisions or the entries that remain.
-pub type Unfinished = collisions(Size) | unconverted(Size)
+pub type Unfinished = collisions(Size) | unconverted(Size) | abandoned
 
 Unfinished is Shown {
   fn text(self) -> Text {
     match self {
       :collisions(count) => "{count.with_noun("collision", "collisions")} still to resolve"
       :unconverted(count) => "{count.with_noun("entry", "entries")} still to convert"
+      :abandoned => "the change has been abandoned"
     }
   }
 }
@@ -97,6 +99,7 @@ pub fn ChangingMap.progress(self) -> Progress {
 pub fn ChangingMap.convert(edit self, limit: Size) {
   require @stage is not :ended
 
+  if @stage is :abandoning { return }
   for _ in 0..min(limit, @entries.unconverted.size) {
     // Taking the last one leaves no gap to fill.
     old_key = copy @entries.unconverted.key_at(@entries.unconverted.size - 1)
@@ -105,15 +108,15 @@ pub fn ChangingMap.convert(edit self, limit: Size) {
 }
 
 // Converts one entry, if it exists and is still unconverted.
-pub fn ChangingMap.touch(edit self, old_key: read Old) {
+pub fn ChangingMap.touch(edit self, old_key: Old) {
   require @stage is not :ended
 
-  if @entries.unconverted.has(old_key) { refile(edit @entries, @scheme, old_key) }
+  if @entries.unconverted.has(old_key) { refile(edit @entries, @scheme, @stage, old_key) }
 }
 
 // Touches an entry, and returns a copy of its value. For a value that's large or can't be copied,
 // call `touch` and then `peek`.
-pub fn ChangingMap.get<Old, New, V: Owned + Copy>(edit self, old_key: read Old) -> V? {
+pub fn ChangingMap.get<Old, New, V: Owned + Copy>(edit self, old_key: Old) -> V? {
   require @stage is not :ended
 
   @touch(old_key)
@@ -121,7 +124,7 @@ pub fn ChangingMap.get<Old, New, V: Owned + Copy>(edit self, old_key: read Old) 
 }
 
 // Returns an entry's value without converting the entry or copying the value.
-pub fn ChangingMap.peek(self, old_key: read Old) -> read V? {
+pub fn ChangingMap.peek(self, old_key: Old) -> read V? {
   require @stage is not :ended
 
   @entries.get(old_key)
@@ -129,26 +132,28 @@ pub fn ChangingMap.peek(self, old_key: read Old) -> read V? {
 
 // Returns the key that an entry has landed on, even if it's in a collision there. It's none if the
 // entry is unconverted, or doesn't exist.
-pub fn ChangingMap.new_key_of(self, old_key: read Old) -> read New? {
+pub fn ChangingMap.new_key_of(self, old_key: Old) -> read New? {
   require @stage is not :ended
 
-  @entries.new_key_of(old_key)
+  if @stage is :abandoning { none } else { @entries.new_key_of(old_key) }
 }
 
 // Returns the value of the entry that has this new key. None is a definite miss, and a miss that
 // isn't definite fails.
-pub fn ChangingMap.get_by_new(self, new_key: read New) -> read V? fails NoAnswer {
+pub fn ChangingMap.get_by_new(self, new_key: New) -> read V? fails NoAnswer {
   require @stage is not :ended
 
+  if @stage is :abandoning { fail :abandoned }
   if @entries.converted.get_by_new(new_key) is some(value) { return value }
   @confirm_miss(new_key)
   none
 }
 
 // Returns the old key of the entry that `get_by_new` finds, and misses or fails as that does.
-pub fn ChangingMap.old_key_of(self, new_key: read New) -> read Old? fails NoAnswer {
+pub fn ChangingMap.old_key_of(self, new_key: New) -> read Old? fails NoAnswer {
   require @stage is not :ended
 
+  if @stage is :abandoning { fail :abandoned }
   if @entries.converted.old_key_of(new_key) is some(old_key) { return old_key }
   @confirm_miss(new_key)
   none
@@ -158,14 +163,19 @@ pub fn ChangingMap.old_key_of(self, new_key: read New) -> read Old? fails NoAnsw
 pub fn ChangingMap.put(edit self, take old_key: Old, take value: V) -> ignorable V? {
   require @stage is not :ended
 
-  new_key = @scheme.key_for(old_key, value)
   if edit @entries.get(old_key) is some(stored) {
     previous = replace(edit stored, value)
-    @entries.move_to(old_key, new_key)
+    refile(edit @entries, @scheme, @stage, old_key)
     return previous
   }
 
-  @entries.add(old_key, new_key, value)
+  if @stage is :abandoning {
+    @entries.add_unconverted(old_key, value)
+  } else {
+    new_key = @scheme.key_for(old_key, value)
+    @entries.add(old_key, new_key, value)
+  }
+
   none
 }
 
@@ -173,25 +183,25 @@ pub fn ChangingMap.put(edit self, take old_key: Old, take value: V) -> ignorable
 // value calls for, even if `change` failed partway. Returns false if there's no such entry.
 pub fn ChangingMap.update<Old, New, V, E>(
   edit self,
-  old_key: read Old,
+  old_key: Old,
   change: fn(edit V) fails E,
 ) -> Bool fails E {
   require @stage is not :ended
 
   edit value = @entries.get(old_key) else return false
   change(edit value) catch failure {
-    refile(edit @entries, @scheme, old_key)
+    refile(edit @entries, @scheme, @stage, old_key)
     fail failure
   }
 
-  refile(edit @entries, @scheme, old_key)
+  refile(edit @entries, @scheme, @stage, old_key)
   true
 }
 
 // Updates the entry that `get_by_new` finds. False is a definite miss.
 pub fn ChangingMap.update_by_new<Old, New, V, E>(
   edit self,
-  new_key: read New,
+  new_key: New,
   change: fn(edit V) fails E,
 ) -> Bool fails NoAnswer | E {
   require @stage is not :ended
@@ -202,7 +212,7 @@ pub fn ChangingMap.update_by_new<Old, New, V, E>(
 
 // Removes an entry and returns its value. If that leaves just one entry in a collision, the
 // collision is resolved.
-pub fn ChangingMap.remove(edit self, old_key: read Old) -> ignorable V? {
+pub fn ChangingMap.remove(edit self, old_key: Old) -> ignorable V? {
   require @stage is not :ended
 
   _ = @scheme.assigned.swap_remove(old_key)
@@ -210,7 +220,7 @@ pub fn ChangingMap.remove(edit self, old_key: read Old) -> ignorable V? {
 }
 
 // Removes the entry that `get_by_new` finds. None is a definite miss.
-pub fn ChangingMap.remove_by_new(edit self, new_key: read New) -> ignorable V? fails NoAnswer {
+pub fn ChangingMap.remove_by_new(edit self, new_key: New) -> ignorable V? fails NoAnswer {
   require @stage is not :ended
 
   old_key = copy try @old_key_of(new_key)
@@ -221,6 +231,7 @@ pub fn ChangingMap.remove_by_new(edit self, new_key: read New) -> ignorable V? f
 pub fn ChangingMap.collisions(self, limit: Size) -> List<Collision<Old, New>> {
   require @stage is not :ended
 
+  if @stage is :abandoning { return [] }
   groups = @entries.set_aside.groups
   List.filled_by(min(limit, groups.size), at => {
     Collision { new_key: groups.key_at(at), old_keys: groups.value_at(at).keys() }
@@ -228,19 +239,20 @@ pub fn ChangingMap.collisions(self, limit: Size) -> List<Collision<Old, New>> {
 }
 
 // Returns the old keys of the entries that collide on this key. It's empty if there's no collision.
-pub fn ChangingMap.colliding_on(self, new_key: read New) -> List<Old> {
+pub fn ChangingMap.colliding_on(self, new_key: New) -> List<Old> {
   require @stage is not :ended
 
+  if @stage is :abandoning { return [] }
   group = @entries.set_aside.group(new_key) else return []
   group.keys()
 }
 
 // Rules that an entry keeps the key that it collided on. Its rivals are removed and returned, for
 // the caller to merge into it, put back with other values or discard.
-pub fn ChangingMap.keep_only(edit self, winner: read Old) -> List<(Old, V)> fails BadRuling {
+pub fn ChangingMap.keep_only(edit self, winner: Old) -> List<(Old, V)> fails BadRuling {
   require @stage is not :ended
 
-  new_key = @entries.set_aside.new_key_of(winner) else fail :not_in_collision
+  new_key = @contested_key_of(winner) else fail :not_in_collision
   var losers = List<(Old, V)>()
   for old_key in take @colliding_on(new_key) {
     if old_key == winner { continue }
@@ -256,7 +268,7 @@ pub fn ChangingMap.keep_only(edit self, winner: read Old) -> List<(Old, V)> fail
 pub fn ChangingMap.assign_key(edit self, take old_key: Old, take new_key: New) fails BadRuling {
   require @stage is not :ended
 
-  if @entries.set_aside.new_key_of(old_key) is none { fail :not_in_collision }
+  if @contested_key_of(old_key) is none { fail :not_in_collision }
   if @entries.is_taken(new_key) { fail :key_taken }
   @scheme.assigned[old_key] = new_key
   @entries.move_to(old_key, new_key)
@@ -267,6 +279,7 @@ pub fn ChangingMap.assign_key(edit self, take old_key: Old, take new_key: New) f
 pub fn ChangingMap.finish(edit self) -> Map<New, V> fails Unfinished {
   require @stage is not :ended
 
+  if @stage is :abandoning { fail :abandoned }
   progress = @progress()
   if progress.collisions > 0 { fail :collisions(progress.collisions) }
   if progress.unconverted > 0 { fail :unconverted(progress.unconverted) }
@@ -276,18 +289,41 @@ pub fn ChangingMap.finish(edit self) -> Map<New, V> fails Unfinished {
   @entries.take_converted()
 }
 
+// Gives up the change for good, and moves at most `limit` entries back. Call it until it returns
+// the entries under their old keys. Meanwhile old keys work as before, and new ones fail. Writes
+// and rulings that removed entries aren't undone.
+pub fn ChangingMap.abandon(edit self, limit: Size) -> Map<Old, V>? {
+  require @stage is not :ended
+
+  @stage = :abandoning
+  remaining = @entries.converted.size() + @entries.set_aside.size()
+  for _ in 0..min(limit, remaining) { @entries.unconvert_one() }
+  if remaining > limit { return none }
+
+  @stage = :ended
+  @scheme.assigned = Map()
+  @entries.take_unconverted()
+}
+
+// Returns the key that an entry collided on, if it's waiting for a ruling.
+fn ChangingMap.contested_key_of(self, old_key: Old) -> read New? {
+  if @stage is :abandoning { none } else { @entries.set_aside.new_key_of(old_key) }
+}
+
 // Given a key that no converted entry has, fails if any other entry has it or may turn out to.
-fn ChangingMap.confirm_miss(self, new_key: read New) fails NoAnswer {
+fn ChangingMap.confirm_miss(self, new_key: New) fails NoAnswer {
   if @entries.set_aside.group(new_key) is not none { fail :collision }
   if not @entries.unconverted.is_empty() { fail :not_yet_known }
 }
 
-// Moves an entry to the new key that its value calls for.
+// Moves an entry to the new key that its value calls for, unless the change has been abandoned.
 fn refile<Old: Key + Copy + Owned, New: Key + Copy + Owned, V: Owned>(
   edit entries: Entries<Old, New, V>,
   scheme: Scheme<Old, New, V>,
-  old_key: read Old,
+  stage: Stage,
+  old_key: Old,
 ) {
+  if stage is :abandoning { return }
   new_key = scheme.key_for(old_key, entries.get(old_key) else never)
   entries.move_to(old_key, new_key)
 }

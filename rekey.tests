@@ -172,3 +172,32 @@ test "a change that has ended panics, and doesn't report a miss or accept a writ
     if is_write { _ = map.put("bo", Account { number: 2 }) } else { _ = map.get_by_new(1) }
   }) fails tasks.StopReport { .. }
 }
+
+test "abandoning gives back every entry, with what was written to it" {
+  var map = accounts([("ann", 1), ("anne", 1), ("bo", 2), ("cy", 3)])
+  for name in ["ann", "anne", "bo"] { map.touch(name) }
+  expect map.update_by_new(2, (edit account) => account.balance = 5)
+
+  by_name = try map.abandon(3)
+  expect by_name.keys().sorted() == ["ann", "anne", "bo", "cy"] and by_name["bo"].balance == 5
+  expect map.stage is :ended
+}
+
+test "while entries move back, old keys work and nothing converts" {
+  var map = three_who_collide()
+  expect map.abandon(1) is none
+  expect map.get_by_new(1) fails :abandoned
+  expect map.finish() fails :abandoned
+  expect map.collisions(9).is_empty()
+  expect map.keep_only("ann") fails :not_in_collision
+
+  map.convert(9)
+  map.put("cy", Account { number: 3 })
+  expect map.get("bo")?.number == 2
+  expect map.update("ann", (edit account) => account.balance = 5)
+  expect map.progress().unconverted == 2
+
+  expect map.abandon(2) is none
+  by_name = try map.abandon(1)
+  expect by_name.size == 5 and by_name["ann"].balance == 5
+}

@@ -6,6 +6,6 @@ pub data Scheme<Old: Key + Copy + Owned, New: Key + Copy + Owned, V: Owned> {
   assigned: Map<Old, New> = Map(),
 }
 
-pub fn Scheme.key_for(self, old_key: read Old, value: read V) -> New {
+pub fn Scheme.key_for(self, old_key: Old, value: V) -> New {
   if @assigned.get(old_key) is some(new_key) { new_key } else { @new_key_for(old_key, value) }
 }
