@@ -201,3 +201,14 @@ test "while entries move back, old keys work and nothing converts" {
   by_name = try map.abandon(1)
   expect by_name.size == 5 and by_name["ann"].balance == 5
 }
+
+test "each refusal explains itself" {
+  expect "{Unfinished.collisions(1)}" == "1 collision still to resolve"
+  expect "{Unfinished.unconverted(2)}" == "2 entries still to convert"
+  expect "{Unfinished.abandoned}" == "the change has been abandoned"
+  expect "{NoAnswer.not_yet_known}".contains("still unconverted")
+  expect "{NoAnswer.collision}".contains("waiting for a ruling")
+  expect "{NoAnswer.abandoned}".contains("only old keys work")
+  expect "{BadRuling.not_in_collision}".contains("isn't waiting")
+  expect "{BadRuling.key_taken}".contains("already has that key")
+}

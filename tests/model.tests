@@ -1,0 +1,246 @@
+// Runs generated calls on a ChangingMap and on a plain list, and compares all that they answer.
+
+import rekey { ChangingMap, NoAnswer, Progress }
+
+// With so few keys, steps often name the same entry, and entries often collide.
+type Name = ann | bo | cy | di | ed
+type Number = Int where 0 <= it <= 3
+type Limit = Int where 0 <= it <= 3
+data Account { number: Number, balance: u8 }
+
+type Step =
+  | touch(Name)
+  | get(Name)
+  | put(Name, Account)
+  | update(Name, Account)
+  | update_by_new(Number, Account)
+  | remove(Name)
+  | remove_by_new(Number)
+  | convert(Limit)
+  | keep_only(Name)
+  | assign_key(Name, Number)
+
+type Accounts = ChangingMap<Name, Int, Account>
+
+fn number_of(_name: Name, account: Account) -> Int { account.number }
+
+// The model stores no index and no collisions. It searches its rows for each answer.
+data Row { name: Name, account: Account, is_converted: Bool = false, assigned: Int? = none }
+data Model { rows: List<Row>, is_abandoned: Bool = false }
+type Answer = found(Name) | missing | refused(NoAnswer)
+
+fn Model.account(self, name: Name) -> Account? {
+  @rows.first_where(row => row.name == name)?.account
+}
+
+fn Model.new_key(self, name: Name) -> Int? {
+  row = try @rows.first_where(row => row.name == name)
+  if @is_abandoned or not row.is_converted { return none }
+  row.assigned else Int(row.account.number)
+}
+
+fn Model.landed_on(self, number: Int) -> List<Name> {
+  Name.all.filter(name => @new_key(name) == number)
+}
+
+fn Model.rivals(self, name: Name) -> List<Name> {
+  number = @new_key(name) else return []
+  @landed_on(number).filter(other => other != name)
+}
+
+fn Model.unconverted(self) -> Size { @rows.count(row => not row.is_converted) }
+
+fn Model.collisions(self) -> List<Int> { [0, 1, 2, 3].filter(key => @landed_on(key).size > 1) }
+
+fn Model.look_up(self, number: Int) -> Answer {
+  if @is_abandoned { return :refused(:abandoned) }
+  match @landed_on(number) {
+    [] => if @unconverted() == 0 { :missing } else { :refused(:not_yet_known) }
+    [name] => :found(name)
+    else => :refused(:collision)
+  }
+}
+
+fn Model.touch(edit self, name: Name) {
+  if edit @rows.first_where(row => row.name == name) is some(row) { row.is_converted = true }
+}
+
+fn Model.put(edit self, name: Name, account: Account) {
+  if @account(name) is none { @rows.push(Row { name, account }) }
+  if edit @rows.first_where(row => row.name == name) is some(row) { row.account = account }
+  @touch(name)
+}
+
+fn Model.remove(edit self, name: Name) { @rows.retain(row => row.name != name) }
+
+fn take_step(edit map: Accounts, edit model: Model, step: Step) {
+  match step {
+    :touch(name) => {
+      map.touch(name)
+      model.touch(name)
+    }
+    :get(name) => {
+      expect map.get(name) == model.account(name)
+      model.touch(name)
+    }
+    :put(name, account) => {
+      expect map.put(name, account) == model.account(name)
+      model.put(name, account)
+    }
+    :update(name, account) => {
+      exists = model.account(name) is not none
+      expect map.update(name, (edit value) => value = account) == exists
+      if exists { model.put(name, account) }
+    }
+    :update_by_new(number, account) => match model.look_up(number) {
+      :found(name) => {
+        expect map.update_by_new(number, (edit value) => value = account)
+        model.put(name, account)
+      }
+      :missing => expect not map.update_by_new(number, (edit value) => value = account)
+      :refused(why) => {
+        expect refusal(() => _ = map.update_by_new(number, (edit value) => value = account)) == why
+      }
+    }
+    :remove(name) => {
+      expect map.remove(name) == model.account(name)
+      model.remove(name)
+    }
+    :remove_by_new(number) => match model.look_up(number) {
+      :found(name) => {
+        expect map.remove_by_new(number) == model.account(name)
+        model.remove(name)
+      }
+      :missing => expect map.remove_by_new(number) is none
+      :refused(why) => expect refusal(() => _ = map.remove_by_new(number)) == why
+    }
+    :convert(limit) => {
+      // The map chooses which entries to convert, but not how many.
+      left = max(model.unconverted() - limit, 0)
+      map.convert(limit)
+      for name in Name.all {
+        if map.new_key_of(name) is not none { model.touch(name) }
+      }
+
+      expect model.is_abandoned or model.unconverted() == left
+    }
+    :keep_only(name) => {
+      rivals = model.rivals(name)
+      if rivals.is_empty() {
+        expect map.keep_only(name) fails :not_in_collision
+        return
+      }
+
+      losers = map.keep_only(name)
+      expect losers.size == rivals.size
+      for rival in rivals {
+        expect losers.any(((loser, account)) => loser == rival and model.account(rival) == account)
+        model.remove(rival)
+      }
+    }
+    :assign_key(name, number) => if model.rivals(name).is_empty() {
+      expect map.assign_key(name, number) fails :not_in_collision
+    } else if not model.landed_on(number).is_empty() {
+      expect map.assign_key(name, number) fails :key_taken
+    } else {
+      map.assign_key(name, number)
+      if edit model.rows.first_where(row => row.name == name) is some(row) { row.assigned = number }
+    }
+  }
+}
+
+fn refusal(call: fn() fails NoAnswer) -> NoAnswer? {
+  call() catch why { return why }
+  none
+}
+
+fn expect_same_answers(map: Accounts, model: Model) {
+  expect map.size() == model.rows.size
+  for name in Name.all {
+    expect map.peek(name) == model.account(name) and map.new_key_of(name) == model.new_key(name)
+  }
+
+  for number in 0..=3 {
+    match model.look_up(number) {
+      :found(name) => {
+        expect map.get_by_new(number) == model.account(name) and map.old_key_of(number) == name
+      }
+      :missing => expect map.get_by_new(number) is none and map.old_key_of(number) is none
+      :refused(why) => {
+        expect refusal(() => _ = map.get_by_new(number)) == why
+        expect refusal(() => _ = map.old_key_of(number)) == why
+      }
+    }
+
+    colliding = if model.collisions().has(number) { model.landed_on(number) } else { [] }
+    expect map.colliding_on(number).sorted_by(name => Int(name)) == colliding
+  }
+
+  listed = map.collisions(9)
+  expect listed.map(found => found.new_key).sorted() == model.collisions()
+  for found in listed {
+    expect found.old_keys.sorted_by(name => Int(name)) == model.landed_on(found.new_key)
+  }
+
+  if model.is_abandoned { return }
+  set_aside = Name.all.count(name => not model.rivals(name).is_empty())
+  expect map.progress() == Progress {
+    unconverted: model.unconverted(),
+    converted: model.rows.size - model.unconverted() - set_aside,
+    set_aside,
+    collisions: model.collisions().size,
+  }
+}
+
+fn after_steps(start: Map<Name, Account>, steps: [Step]) -> (Accounts, Model) {
+  var map = Accounts.new(start, number_of)
+  var model = Model { rows: start.map((name, account) => Row { name, account }) }
+  expect_same_answers(map, model)
+  for step in steps {
+    take_step(edit map, edit model, step)
+    expect_same_answers(map, model)
+  }
+
+  (map, model)
+}
+
+test "it completes exactly when the model would" (start: Map<Name, Account>, steps: List<Step>) {
+  var (map, model) = after_steps(start, steps)
+  if model.collisions().is_empty() and model.unconverted() > 0 {
+    expect map.finish() fails :unconverted(_)
+    expect_same_answers(map, model)
+  }
+
+  while model.unconverted() > 0 { take_step(edit map, edit model, :convert(2)) }
+  for number in model.collisions() {
+    expect map.finish() fails :collisions(_)
+    expect_same_answers(map, model)
+    take_step(edit map, edit model, :keep_only(model.landed_on(number)[0]))
+  }
+
+  expect map.finish()
+    == Map.of(model.rows, row => (model.new_key(row.name) else never, row.account))
+}
+
+test "it can be abandoned at any point, and used meanwhile" (
+  start: Map<Name, Account>,
+  steps: List<Step>,
+  later_steps: List<(Limit, Step)>,
+) {
+  var (map, model) = after_steps(start, steps)
+  model.is_abandoned = true
+  for (limit, step) in later_steps {
+    to_move = map.size() - map.progress().unconverted
+    if limit >= to_move { break }
+    expect map.abandon(limit) is none
+    expect map.size() - map.progress().unconverted == to_move - limit
+
+    // No call in between adds to the work that's left.
+    take_step(edit map, edit model, step)
+    expect_same_answers(map, model)
+    expect map.size() - map.progress().unconverted <= to_move - limit
+  }
+
+  to_move = map.size() - map.progress().unconverted
+  expect map.abandon(to_move) == Map.of(model.rows, row => (row.name, row.account))
+}
