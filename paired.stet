@@ -8,7 +8,8 @@ pub type Paired<Old: Key + Copy + Owned, New: Key + Copy + Owned, V: Owned> {
   by_new: Map<New, V>,
 }
 
-// Makes room for `capacity` entries, so that adding one never has to move all the others.
+// Makes room for `capacity` entries, so that the tables are set up once, and aren't rebuilt again
+// and again as they fill.
 pub fn Paired.new(capacity: Size) -> Paired<Old, New, V> {
   var old_keys = Set<Old>(), by_new = Map<New, V>()
   old_keys.reserve(capacity)

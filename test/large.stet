@@ -1,0 +1,112 @@
+// Runs whole changes on a large map, checks that nothing is lost, and shows the longest that any
+// one call took. The map has a million entries, or as many as the argument says.
+
+import random
+import rekey { ChangingMap }
+
+const batch = 1000
+
+data Account { number: Int, balance: Int = 0 }
+data BadArguments {}
+
+BadArguments is Shown {
+  fn text(self) -> Text { "give the number of entries, as in 1000000" }
+}
+
+type Accounts = ChangingMap<Text, Int, Account>
+
+fn own_number(_name: Str, account: Account) -> Int { account.number }
+fn same_number(_name: Str, _account: Account) -> Int { 0 }
+
+// Repeats a call until it returns false.
+fn time<E>(label: Str, call: fn() -> Bool fails E) fails E {
+  var calls = 0, total = 0s, longest = 0s, goes_on = true
+  while goes_on {
+    start = Clock.monotonic()
+    goes_on = call()
+    elapsed = Clock.monotonic() - start
+    calls += 1
+    total += elapsed
+    longest = max(longest, elapsed)
+  }
+
+  Console.print(
+    "{label.pad_end(28)} {calls.with_noun("call", "calls")} in {total}, longest {longest}"
+  )
+}
+
+fn name_of(number: Int) -> Text { "user-{number}@example.com" }
+
+fn begin(size: Size, take new_key_for: fn(Text, Account) -> Int) -> Accounts {
+  var by_name = Map<Text, Account>()
+  time("fill a plain Map", () => {
+    number = by_name.size
+    by_name[name_of(number)] = Account { number }
+    by_name.size < size
+  })
+
+  start = Clock.monotonic()
+  accounts = Accounts.new(by_name, new_key_for)
+  Console.print("{"begin".pad_end(28)} {Clock.monotonic() - start}")
+  accounts
+}
+
+fn convert_all(edit accounts: Accounts) {
+  time("convert {batch}", () => {
+    accounts.convert(batch)
+    accounts.progress().unconverted > 0
+  })
+}
+
+fn use_and_finish(size: Size) {
+  var accounts = begin(size, own_number), rng = random.new(1), left = size
+  time("update by old key", () => {
+    left -= 1
+    accounts.update(name_of(rng.below(size)), (edit account) => account.balance += 1) and left > 0
+  })
+
+  convert_all(edit accounts)
+  left = size
+  time("update by new key", () => {
+    left -= 1
+    accounts.update_by_new(rng.below(size), (edit account) => account.balance += 1) and left > 0
+  })
+
+  var by_number = Map<Int, Account>()
+  time("finish", () => {
+    by_number = accounts.finish()
+    false
+  })
+
+  if by_number.size != size or by_number.values().sum(account => account.balance) != 2 * size {
+    panic("an entry or a write was lost")
+  }
+}
+
+fn convert_and_abandon(size: Size, take new_key_for: fn(Text, Account) -> Int) {
+  var accounts = begin(size, new_key_for), by_name: Map<Text, Account>? = none
+  convert_all(edit accounts)
+  time("abandon {batch}", () => {
+    by_name = accounts.abandon(batch)
+    by_name is none
+  })
+
+  if by_name?.size != size { panic("an entry was lost") }
+}
+
+fn main() {
+  size = match Env.args() {
+    [] => 1_000_000
+    [argument] => argument.to_int() else fail BadArguments {}
+    else => fail BadArguments {}
+  }
+
+  if size < 1 { fail BadArguments {} }
+
+  Console.print("Completing a change that's in use")
+  use_and_finish(size)
+  Console.print("\nAbandoning at the last moment")
+  convert_and_abandon(size, own_number)
+  Console.print("\nAbandoning when every entry has landed on one key")
+  convert_and_abandon(size, same_number)
+}
