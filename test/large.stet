@@ -95,13 +95,14 @@ fn convert_and_abandon(size: Size, take new_key_for: fn(Text, Account) -> Int) {
 }
 
 fn main() {
-  size = match Env.args() {
+  number = match Env.args() {
     [] => 1_000_000
     [argument] => argument.to_int() else fail BadArguments {}
     else => fail BadArguments {}
   }
 
-  if size < 1 { fail BadArguments {} }
+  size = Size.of(number) else fail BadArguments {}
+  if size == 0 { fail BadArguments {} }
 
   Console.print("Completing a change that's in use")
   use_and_finish(size)
