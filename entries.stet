@@ -9,8 +9,23 @@ pub type Entries<Old: Key + Copy + Owned, New: Key + Copy + Owned, V: Owned> {
   pub readonly converted: Paired<Old, New, V>,
   pub readonly set_aside: SetAside<Old, New, V>,
 }
+  // No entry is in two places.
+  claim every old_key: Old {
+    Int(@unconverted.has(old_key))
+        + Int(@converted.new_key_of(old_key) is not none)
+        + Int(@set_aside.new_key_of(old_key) is not none)
+      <= 1
+  }
+
+  // A key is never both held and contested, and it takes two to contest one.
+  claim every new_key, group in @set_aside.groups {
+    @converted.old_key_of(new_key) is none and group.size >= 2
+  }
 
 pub fn Entries.new(take unconverted: Map<Old, V>) -> Entries<Old, New, V> {
+  claim identical(result.unconverted, old unconverted)
+  claim result.converted.size() == 0 and result.set_aside.size() == 0
+
   converted = Paired<Old, New, V>.new(unconverted.size)
   Entries { unconverted, converted, set_aside: SetAside.new() }
 }
@@ -32,6 +47,11 @@ pub fn Entries.is_taken(self, new_key: New) -> Bool {
 
 // Adds an entry under both keys. If the new key is taken, all who want it are set aside.
 pub fn Entries.add(edit self, take old_key: Old, take new_key: New, take value: V) {
+  proved require @get(old_key) is none
+  claim identical(@get(old old_key), some(old value)) and @new_key_of(old old_key) == old new_key
+  claim @size() == (old self).size() + 1 and identical(@unconverted, old @unconverted)
+  claim @agrees_except(old self, old old_key)
+
   if @converted.old_key_of(new_key) is some(holder) {
     rival = copy holder
     rival_value = @converted.remove(rival) else never
@@ -46,11 +66,21 @@ pub fn Entries.add(edit self, take old_key: Old, take new_key: New, take value: 
 }
 
 pub fn Entries.add_unconverted(edit self, take old_key: Old, take value: V) {
+  proved require @get(old_key) is none
+  claim identical(@get(old old_key), some(old value)) and @new_key_of(old old_key) is none
+  claim @size() == (old self).size() + 1 and @unconverted.size == old @unconverted.size + 1
+  claim @agrees_except(old self, old old_key)
+
   _ = @unconverted.put(old_key, value)
 }
 
 // Removes an entry. If that leaves just one in a collision, that one gets the key.
 pub fn Entries.remove(edit self, old_key: Old) -> V? {
+  claim identical(result, (old self).get(old_key)) and @get(old_key) is none
+  claim @size() == (old self).size() - Int(result is not none)
+  claim @unconverted.size == old @unconverted.size - Int((old @unconverted).has(old_key))
+  claim @agrees_except(old self, old_key)
+
   if @unconverted.swap_remove(old_key) is some(value) { return value }
   if @converted.remove(old_key) is some(value) { return value }
 
@@ -67,6 +97,12 @@ pub fn Entries.remove(edit self, old_key: Old) -> V? {
 
 // Moves an entry to a new key, from wherever it is.
 pub fn Entries.move_to(edit self, take old_key: Old, take new_key: New) {
+  proved require @get(old_key) is not none
+  claim identical(@get(old old_key), (old self).get(old old_key))
+  claim @new_key_of(old old_key) == old new_key and @size() == (old self).size()
+  claim @unconverted.size == old @unconverted.size - Int((old @unconverted).has(old old_key))
+  claim @agrees_except(old self, old old_key)
+
   if @new_key_of(old_key) is some(current) and current == new_key { return }
   value = @remove(old_key) else never
   @add(old_key, new_key, value)
@@ -74,6 +110,10 @@ pub fn Entries.move_to(edit self, take old_key: Old, take new_key: New) {
 
 // Takes the new key away from one of the entries that have one.
 pub fn Entries.unconvert_one(edit self) {
+  proved require @unconverted.size < @size()
+  claim @size() == (old self).size() and @unconverted.size == old @unconverted.size + 1
+  claim every old_key: Old { identical(@get(old_key), (old self).get(old_key)) }
+
   old_key = copy (@converted.last_key() else @set_aside.last_key() else never)
   value = @remove(old_key) else never
   @add_unconverted(old_key, value)
@@ -81,14 +121,28 @@ pub fn Entries.unconvert_one(edit self) {
 
 // Returns the entries under their old keys, and leaves nothing behind.
 pub fn Entries.take_unconverted(edit self) -> Map<Old, V> {
-  require @converted.size() == 0, @set_aside.size() == 0
+  proved require @converted.size() == 0 and @set_aside.size() == 0
+  claim identical(result, old @unconverted) and @size() == 0
 
   replace(edit @unconverted, Map())
 }
 
 // Returns the entries under their new keys, and leaves nothing behind.
 pub fn Entries.take_converted(edit self) -> Map<New, V> {
-  require @unconverted.is_empty(), @set_aside.size() == 0
+  proved require @unconverted.is_empty() and @set_aside.size() == 0
+  claim result.size == (old self).size() and @size() == 0
+  claim every new_key: New {
+    identical(result.get(new_key), (old @converted).get_by_new(new_key))
+  }
 
   replace(edit @converted, Paired.new(0)).into_map()
+}
+
+// Every entry but one has the same value and the same new key as before.
+pub spec fn Entries.agrees_except(self, before: Entries<Old, New, V>, old_key: Old) -> Bool {
+  every other: Old {
+    other == old_key
+      or (identical(@get(other), before.get(other))
+        and @new_key_of(other) == before.new_key_of(other))
+  }
 }

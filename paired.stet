@@ -7,10 +7,13 @@ pub type Paired<Old: Key + Copy + Owned, New: Key + Copy + Owned, V: Owned> {
   old_keys: Set<Old>,
   by_new: Map<New, V>,
 }
+  claim @old_keys.size == @by_new.size
 
 // Makes room for `capacity` entries, so that the tables are set up once, and aren't rebuilt again
 // and again as they fill.
 pub fn Paired.new(capacity: Size) -> Paired<Old, New, V> {
+  claim result.size() == 0
+
   var old_keys = Set<Old>(), by_new = Map<New, V>()
   old_keys.reserve(capacity)
   by_new.reserve(capacity)
@@ -39,13 +42,41 @@ pub fn Paired.last_key(self) -> read Old? {
 }
 
 pub fn Paired.add(edit self, take old_key: Old, take new_key: New, take value: V) {
-  require @new_key_of(old_key) is none, @old_key_of(new_key) is none
+  proved require @new_key_of(old_key) is none and @old_key_of(new_key) is none
+  claim @size() == (old self).size() + 1
+  claim identical(@get(old old_key), some(old value)) and @new_key_of(old old_key) == old new_key
+  claim every other: Old {
+    other == old old_key
+      or (identical(@get(other), (old self).get(other))
+        and @new_key_of(other) == (old self).new_key_of(other))
+  }
+
+  claim @old_key_of(old new_key) == old old_key
+  claim every other: New {
+    other == old new_key or @old_key_of(other) == (old self).old_key_of(other)
+  }
 
   @old_keys.put(old_key)
   _ = @by_new.put(new_key, value)
 }
 
 pub fn Paired.remove(edit self, old_key: Old) -> V? {
+  claim identical(result, (old self).get(old_key)) and @new_key_of(old_key) is none
+  claim @size() == (old self).size() - Int(result is not none)
+  claim every other: Old {
+    other == old_key
+      or (identical(@get(other), (old self).get(other))
+        and @new_key_of(other) == (old self).new_key_of(other))
+  }
+
+  claim every new_key: New {
+    if (old self).new_key_of(old_key) == new_key {
+      @old_key_of(new_key) is none
+    } else {
+      @old_key_of(new_key) == (old self).old_key_of(new_key)
+    }
+  }
+
   new_key = copy try @new_key_of(old_key)
   @old_keys.swap_remove(old_key)
   @by_new.swap_remove(new_key)
