@@ -3,6 +3,8 @@
 
 pub module
 
+part proofs/rekey
+
 import ./entries { Entries }
 import ./scheme { Scheme }
 
@@ -11,6 +13,15 @@ pub type ChangingMap<Old: Key + Copy + Owned, New: Key + Copy + Owned, V: Owned>
   entries: Entries<Old, New, V>,
   pub readonly stage: Stage = :changing,
 }
+  // No entry is left under a stale key.
+  claim every old_key: Old {
+    if @stage is :changing and @entries.new_key_of(old_key) is some(new_key) {
+      @entries.get(old_key) is some(value) and new_key == @scheme.key_for(old_key, value)
+    }
+  }
+
+  // An assigned key doesn't outlive its entry.
+  claim every old_key, _ in @scheme.assigned { @entries.get(old_key) is not none }
 
 // A change has ended once it has handed its entries over as a plain Map. Using it after that is a
 // bug, and panics, since a read would miss entries that exist and a write would be lost.
@@ -75,6 +86,12 @@ pub fn ChangingMap.new(
   take map: Map<Old, V>,
   take new_key_for: fn(Old, V) -> New,
 ) -> ChangingMap<Old, New, V> {
+  claim result.stage is :changing and result.size() == (old map).size
+  claim every old_key: Old {
+    identical(result.peek(old_key), (old map).get(old_key))
+      and result.is_unconverted(old_key) == (old map).has(old_key)
+  }
+
   ChangingMap { scheme: Scheme { new_key_for }, entries: Entries.new(map) }
 }
 
@@ -86,6 +103,7 @@ pub fn ChangingMap.size(self) -> Int {
 
 pub fn ChangingMap.progress(self) -> Progress {
   require @stage is not :ended
+  claim result.unconverted + result.converted + result.set_aside == @size()
 
   Progress {
     unconverted: @entries.unconverted.size,
@@ -98,9 +116,15 @@ pub fn ChangingMap.progress(self) -> Progress {
 // Converts `limit` entries, or all that remain if there are fewer.
 pub fn ChangingMap.convert(edit self, limit: Size) {
   require @stage is not :ended
+  claim @has_same_entries(old self) and @stage == old @stage
+  claim if @stage is :changing {
+    @progress().unconverted == max((old self).progress().unconverted - limit, 0)
+  }
 
   if @stage is :abandoning { return }
-  for _ in 0..min(limit, @entries.unconverted.size) {
+  for done in 0..min(limit, @entries.unconverted.size) {
+    invariant @entries.unconverted.size == old @entries.unconverted.size - done
+
     // Taking the last one leaves no gap to fill.
     old_key = copy @entries.unconverted.key_at(@entries.unconverted.size - 1)
     @touch(old_key)
@@ -110,6 +134,12 @@ pub fn ChangingMap.convert(edit self, limit: Size) {
 // Converts one entry, if it exists and is still unconverted.
 pub fn ChangingMap.touch(edit self, old_key: Old) {
   require @stage is not :ended
+  claim @has_same_entries(old self) and @stage == old @stage
+  claim if @stage is :changing {
+    not @is_unconverted(old_key)
+      and @progress().unconverted
+        == (old self).progress().unconverted - Int((old self).is_unconverted(old_key))
+  }
 
   if @entries.unconverted.has(old_key) { refile(edit @entries, @scheme, @stage, old_key) }
 }
@@ -118,6 +148,8 @@ pub fn ChangingMap.touch(edit self, old_key: Old) {
 // call `touch` and then `peek`.
 pub fn ChangingMap.get<Old, New, V: Owned + Copy>(edit self, old_key: Old) -> V? {
   require @stage is not :ended
+  claim identical(result, (old self).peek(old_key)) and @has_same_entries(old self)
+  claim if @stage is :changing { not @is_unconverted(old_key) }
 
   @touch(old_key)
   copy try @entries.get(old_key)
@@ -142,8 +174,20 @@ pub fn ChangingMap.new_key_of(self, old_key: Old) -> read New? {
 // isn't definite fails.
 pub fn ChangingMap.get_by_new(self, new_key: New) -> read V? fails NoAnswer {
   require @stage is not :ended
+  claim if succeeds and result is none { @is_definite_miss(new_key) }
+  claim if @stage is :changing and @is_definite_miss(new_key) { succeeds and result is none }
+  claim if succeeds and result is not none {
+    any old_key: Old { @holds(old_key, new_key) }
+  }
+
+  claim every old_key: Old {
+    if @holds(old_key, new_key) { succeeds and identical(result, @peek(old_key)) }
+  }
+
+  claim (fails :collision) == @is_contested(new_key)
 
   if @stage is :abandoning { fail :abandoned }
+  proof @storage_matches(new_key)
   if @entries.converted.get_by_new(new_key) is some(value) { return value }
   @confirm_miss(new_key)
   none
@@ -152,8 +196,13 @@ pub fn ChangingMap.get_by_new(self, new_key: New) -> read V? fails NoAnswer {
 // Returns the old key of the entry that `get_by_new` finds, and misses or fails as that does.
 pub fn ChangingMap.old_key_of(self, new_key: New) -> read Old? fails NoAnswer {
   require @stage is not :ended
+  claim if succeeds and result is none { @is_definite_miss(new_key) }
+  claim if @stage is :changing and @is_definite_miss(new_key) { succeeds and result is none }
+  claim every old_key: Old { @holds(old_key, new_key) == (succeeds and result == old_key) }
+  claim (fails :collision) == @is_contested(new_key)
 
   if @stage is :abandoning { fail :abandoned }
+  proof @storage_matches(new_key)
   if @entries.converted.old_key_of(new_key) is some(old_key) { return old_key }
   @confirm_miss(new_key)
   none
@@ -326,4 +375,46 @@ fn refile<Old: Key + Copy + Owned, New: Key + Copy + Owned, V: Owned>(
   if stage is :abandoning { return }
   new_key = scheme.key_for(old_key, entries.get(old_key) else never)
   entries.move_to(old_key, new_key)
+}
+
+// The claims above are written in terms of these definitions, which are never compiled.
+
+pub spec fn ChangingMap.is_unconverted(self, old_key: Old) -> Bool {
+  @entries.get(old_key) is not none and @entries.new_key_of(old_key) is none
+}
+
+pub spec fn ChangingMap.has_landed_on(self, old_key: Old, new_key: New) -> Bool {
+  @stage is :changing and @entries.new_key_of(old_key) == new_key
+}
+
+// The entry has landed on this key, and no other has.
+pub spec fn ChangingMap.holds(self, old_key: Old, new_key: New) -> Bool {
+  @has_landed_on(old_key, new_key)
+    and every other: Old { other == old_key or not @has_landed_on(other, new_key) }
+}
+
+pub spec fn ChangingMap.is_contested(self, new_key: New) -> Bool {
+  any one: Old {
+    any other: Old {
+      one != other and @has_landed_on(one, new_key) and @has_landed_on(other, new_key)
+    }
+  }
+}
+
+// No entry is unconverted, and none should have this key.
+pub spec fn ChangingMap.is_definite_miss(self, new_key: New) -> Bool {
+  every old_key: Old {
+    if @entries.get(old_key) is some(value) {
+      not @is_unconverted(old_key) and @scheme.key_for(old_key, value) != new_key
+    }
+  }
+}
+
+// The same old keys have the same values, and call for the same new keys.
+pub spec fn ChangingMap.has_same_entries(self, before: ChangingMap<Old, New, V>) -> Bool {
+  @entries.size() == before.entries.size()
+    and identical(@scheme, before.scheme)
+    and every old_key: Old {
+      identical(@entries.get(old_key), before.entries.get(old_key))
+    }
 }

@@ -1,0 +1,24 @@
+part of rekey
+
+// Ties what the claims say about a new key to where the entries that landed on it are stored.
+proof fn ChangingMap.storage_matches(self, new_key: New) {
+  require @stage is :changing
+  claim @is_contested(new_key) == (@entries.set_aside.group(new_key) is not none)
+  claim every old_key: Old {
+    @holds(old_key, new_key) == (@entries.converted.old_key_of(new_key) == old_key)
+  }
+
+  claim if @entries.converted.old_key_of(new_key) is some(holder) {
+    @holds(holder, new_key)
+      and identical(@entries.converted.get_by_new(new_key), @entries.get(holder))
+  } else {
+    @entries.converted.get_by_new(new_key) is none
+  }
+
+  if @entries.set_aside.group(new_key) is some(group) {
+    prove group.key_at(0) != group.key_at(1)
+    prove @has_landed_on(group.key_at(0), new_key) and @has_landed_on(group.key_at(1), new_key)
+  }
+
+  if @entries.converted.old_key_of(new_key) is some(holder) { prove @holds(holder, new_key) }
+}
