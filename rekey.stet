@@ -211,6 +211,10 @@ pub fn ChangingMap.old_key_of(self, new_key: New) -> read Old? fails NoAnswer {
 // Adds or replaces an entry, and converts it. Returns the value that it replaced.
 pub fn ChangingMap.put(edit self, take old_key: Old, take value: V) -> ignorable V? {
   require @stage is not :ended
+  claim identical(result, (old self).peek(old old_key))
+    and identical(@peek(old old_key), some(old value))
+  claim @size() == (old self).size() + Int(result is none)
+  claim @only_wrote(old self, old old_key)
 
   if edit @entries.get(old_key) is some(stored) {
     previous = replace(edit stored, value)
@@ -236,6 +240,10 @@ pub fn ChangingMap.update<Old, New, V, E>(
   change: fn(edit V) fails E,
 ) -> Bool fails E {
   require @stage is not :ended
+  claim if succeeds { result == ((old self).peek(old_key) is not none) }
+  claim (@peek(old_key) is none) == ((old self).peek(old_key) is none)
+    and @size() == (old self).size()
+  claim @only_wrote(old self, old_key)
 
   edit value = @entries.get(old_key) else return false
   change(edit value) catch failure {
@@ -254,6 +262,13 @@ pub fn ChangingMap.update_by_new<Old, New, V, E>(
   change: fn(edit V) fails E,
 ) -> Bool fails NoAnswer | E {
   require @stage is not :ended
+  claim if succeeds and not result { (old self).is_definite_miss(new_key) }
+  claim @size() == (old self).size()
+  claim every old_key: Old {
+    if (old self).holds(old_key, new_key) { @only_wrote(old self, old_key) }
+  }
+
+  claim identical(self, old self) or any old_key: Old { (old self).holds(old_key, new_key) }
 
   old_key = copy @old_key_of(new_key) else return false
   @update(old_key, change)
@@ -263,6 +278,9 @@ pub fn ChangingMap.update_by_new<Old, New, V, E>(
 // collision is resolved.
 pub fn ChangingMap.remove(edit self, old_key: Old) -> ignorable V? {
   require @stage is not :ended
+  claim identical(result, (old self).peek(old_key)) and @peek(old_key) is none
+  claim @size() == (old self).size() - Int(result is not none)
+  claim @entries.agrees_except(old @entries, old_key) and @stage == old @stage
 
   _ = @scheme.assigned.swap_remove(old_key)
   @entries.remove(old_key)
@@ -271,6 +289,17 @@ pub fn ChangingMap.remove(edit self, old_key: Old) -> ignorable V? {
 // Removes the entry that `get_by_new` finds. None is a definite miss.
 pub fn ChangingMap.remove_by_new(edit self, new_key: New) -> ignorable V? fails NoAnswer {
   require @stage is not :ended
+  claim if succeeds and result is none { (old self).is_definite_miss(new_key) }
+  claim every old_key: Old {
+    if (old self).holds(old_key, new_key) {
+      succeeds
+        and identical(result, (old self).peek(old_key))
+        and @peek(old_key) is none
+        and @entries.agrees_except(old @entries, old_key)
+    }
+  }
+
+  claim identical(self, old self) or any old_key: Old { (old self).holds(old_key, new_key) }
 
   old_key = copy try @old_key_of(new_key)
   @remove(old_key)
@@ -417,4 +446,12 @@ pub spec fn ChangingMap.has_same_entries(self, before: ChangingMap<Old, New, V>)
     and every old_key: Old {
       identical(@entries.get(old_key), before.entries.get(old_key))
     }
+}
+
+// No other entry has changed, and this one is converted unless the change has been abandoned.
+pub spec fn ChangingMap.only_wrote(self, before: ChangingMap<Old, New, V>, old_key: Old) -> Bool {
+  @entries.agrees_except(before.entries, old_key)
+    and identical(@scheme, before.scheme)
+    and @stage == before.stage
+    and (@stage is :abandoning or not @is_unconverted(old_key))
 }

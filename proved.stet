@@ -1,0 +1,59 @@
+// Laws about several calls. This file has no "pub module" line, so the package's users can't import
+// it.
+
+import ./rekey { ChangingMap }
+
+pub type Numbered = ChangingMap<Text, Int, Int>
+
+// The proofs hold for any table, and so for any way of choosing new keys, however it collides.
+fn from_table(name: Text, value: Int, numbers: Map<(Text, Int), Int>) -> Int {
+  numbers.get((name, value)) else 0
+}
+
+pub fn begin(take map: Map<Text, Int>, take numbers: Map<(Text, Int), Int>) -> Numbered {
+  ChangingMap.new(map, from_table(_, _, numbers))
+}
+
+pub fn put_is_seen_through_both(edit map: Numbered, name: Text, value: Int) {
+  require map.stage is :changing
+  claim is_seen_through_both(map, name, value)
+
+  map.put(name, value)
+}
+
+pub fn update_is_seen_through_both(edit map: Numbered, name: Text, value: Int) {
+  require map.stage is :changing, map.peek(name) is not none
+  claim is_seen_through_both(map, name, value)
+
+  _ = map.update(name, (edit stored) => stored = value)
+}
+
+pub fn update_by_new_is_seen_through_both(edit map: Numbered, number: Int, value: Int) {
+  require map.stage is :changing
+  claim every name: Text {
+    if (old map).holds(name, number) { succeeds and is_seen_through_both(map, name, value) }
+  }
+
+  _ = map.update_by_new(number, (edit stored) => stored = value)
+}
+
+// The old key gives this value. So does the entry's new key, unless another has landed there too.
+spec fn is_seen_through_both(map: Numbered, name: Text, value: Int) -> Bool {
+  map.stage is :changing
+    and map.peek(name) == value
+    and map.new_key_of(name) is some(number)
+    and (map.is_contested(number) or (map.get_by_new(number) returns found and found == value))
+}
+
+pub data Interrupted {}
+
+// A closure that fails after it has written doesn't leave the entry under a stale key.
+pub fn failed_update_is_seen_through_both(edit map: Numbered, name: Text, value: Int) {
+  require map.stage is :changing, map.peek(name) is not none
+  claim is_seen_through_both(map, name, value)
+
+  _ = map.update(name, (edit stored) => {
+    stored = value
+    fail Interrupted {}
+  })
+}
