@@ -356,9 +356,50 @@ pub fn ChangingMap.assign_key(edit self, take old_key: Old, take new_key: New) f
 // changes nothing.
 pub fn ChangingMap.finish(edit self) -> Map<New, V> fails Unfinished {
   require @stage is not :ended
+  claim succeeds == (old self).is_ready_to_finish()
+  claim if fails {
+    identical(self, old self)
+  } else {
+    @stage is :ended and result.size == (old self).size()
+  }
+
+  // No entry is lost or overwritten, and none appears from nowhere.
+  claim every old_key: Old {
+    if succeeds and (old self).peek(old_key) is some(value) {
+      identical(result.get((old @scheme).key_for(old_key, value)), some(value))
+    }
+  }
+
+  claim if succeeds {
+    every new_key, _ in result {
+      any old_key: Old { (old self).holds(old_key, new_key) }
+    }
+  }
 
   if @stage is :abandoning { fail :abandoned }
+  prove every new_key: New {
+    @is_contested(new_key) == @entries.set_aside.groups.has(new_key)
+  } by {
+    @storage_matches(new_key)
+  }
+
+  prove every new_key: New {
+    if @entries.converted.get_by_new(new_key) is not none {
+      any old_key: Old { @holds(old_key, new_key) }
+    }
+  } by {
+    @storage_matches(new_key)
+  }
+
   progress = @progress()
+  prove if progress.collisions > 0 { @is_contested(@entries.set_aside.groups.key_at(0)) }
+  prove if progress.unconverted > 0 { @is_unconverted(@entries.unconverted.key_at(0)) }
+  prove if progress.set_aside > 0 {
+    @entries.set_aside.last_key() is some(key)
+      and @entries.set_aside.new_key_of(key) is some(new_key)
+      and @entries.set_aside.groups.has(new_key)
+  }
+
   if progress.collisions > 0 { fail :collisions(progress.collisions) }
   if progress.unconverted > 0 { fail :unconverted(progress.unconverted) }
 
@@ -372,10 +413,24 @@ pub fn ChangingMap.finish(edit self) -> Map<New, V> fails Unfinished {
 // and rulings that removed entries aren't undone.
 pub fn ChangingMap.abandon(edit self, limit: Size) -> Map<Old, V>? {
   require @stage is not :ended
+  claim (result is none) == (limit < (old self).size() - (old self).progress().unconverted)
+  claim if result is some(map) {
+    @stage is :ended
+      and every old_key: Old { identical(map.get(old_key), (old self).peek(old_key)) }
+  } else {
+    @stage is :abandoning
+      and @has_same_entries(old self)
+      and @progress().unconverted == (old self).progress().unconverted + limit
+  }
 
   @stage = :abandoning
   remaining = @entries.converted.size() + @entries.set_aside.size()
-  for _ in 0..min(limit, remaining) { @entries.unconvert_one() }
+  for done in 0..min(limit, remaining) {
+    invariant @entries.unconverted.size == old @entries.unconverted.size + done
+
+    @entries.unconvert_one()
+  }
+
   if remaining > limit { return none }
 
   @stage = :ended
@@ -437,6 +492,12 @@ pub spec fn ChangingMap.is_definite_miss(self, new_key: New) -> Bool {
       not @is_unconverted(old_key) and @scheme.key_for(old_key, value) != new_key
     }
   }
+}
+
+pub spec fn ChangingMap.is_ready_to_finish(self) -> Bool {
+  @stage is :changing
+    and (every old_key: Old { not @is_unconverted(old_key) })
+    and every new_key: New { not @is_contested(new_key) }
 }
 
 // The same old keys have the same values, and call for the same new keys.
