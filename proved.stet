@@ -57,3 +57,18 @@ pub fn failed_update_is_seen_through_both(edit map: Numbered, name: Text, value:
     fail Interrupted {}
   })
 }
+
+// A generic method is proved for the types that it's called with, so this calls each of the rest.
+pub fn call_the_rest(edit map: Numbered, name: Text, number: Int, limit: Size) {
+  require map.stage is not :ended
+
+  map.convert(limit)
+  _ = map.get(name)
+  _ = map.get_by_new(number)
+  _ = map.collisions(limit)
+  _ = map.keep_only(name)
+  map.assign_key(name, number)
+  map.remove(name)
+  map.remove_by_new(number)
+  if limit == 0 { _ = map.finish() } else { _ = map.abandon(limit) }
+}

@@ -319,8 +319,16 @@ pub fn ChangingMap.collisions(self, limit: Size) -> List<Collision<Old, New>> {
 // Returns the old keys of the entries that collide on this key. It's empty if there's no collision.
 pub fn ChangingMap.colliding_on(self, new_key: New) -> List<Old> {
   require @stage is not :ended
+  claim every old_key: Old {
+    result.has(old_key) == (@is_contested(new_key) and @has_landed_on(old_key, new_key))
+  }
+
+  claim every i in 0..result.size {
+    every j in 0..i { result[i] != result[j] }
+  }
 
   if @stage is :abandoning { return [] }
+  proof @storage_matches(new_key)
   group = @entries.set_aside.group(new_key) else return []
   group.keys()
 }
@@ -329,10 +337,47 @@ pub fn ChangingMap.colliding_on(self, new_key: New) -> List<Old> {
 // the caller to merge into it, put back with other values or discard.
 pub fn ChangingMap.keep_only(edit self, winner: Old) -> List<(Old, V)> fails BadRuling {
   require @stage is not :ended
+  claim succeeds == (old self).awaits_ruling(winner)
+  claim if fails { identical(self, old self) } else { @size() + result.size == (old self).size() }
+  claim if succeeds {
+    (old self).new_key_of(winner) is some(new_key) and @holds(winner, new_key)
+  }
+
+  // Each rival is handed back, and every other entry stays as it was.
+  claim every old_key: Old {
+    if succeeds
+        and old_key != winner
+        and (old self).new_key_of(old_key) == (old self).new_key_of(winner) {
+      @peek(old_key) is none and any (key, value) in result {
+        key == old_key and identical(some(value), (old self).peek(old_key))
+      }
+    } else {
+      identical(@peek(old_key), (old self).peek(old_key))
+        and @new_key_of(old_key) == (old self).new_key_of(old_key)
+    }
+  }
 
   new_key = @contested_key_of(winner) else fail :not_in_collision
   var losers = List<(Old, V)>()
-  for old_key in take @colliding_on(new_key) {
+  proof @storage_matches(new_key)
+  group = @colliding_on(new_key)
+  for at, old_key in group {
+    invariant @stage is :changing and @size() + losers.size == (old self).size()
+    invariant every key: Old {
+      if key != winner and group[..at].has(key) {
+        @peek(key) is none
+      } else {
+        identical(@peek(key), (old self).peek(key))
+          and @new_key_of(key) == (old self).new_key_of(key)
+      }
+    }
+
+    invariant every key in group[..at] {
+      key == winner or any (loser, value) in losers {
+        loser == key and identical(some(value), (old self).peek(key))
+      }
+    }
+
     if old_key == winner { continue }
     value = @remove(old_key) else never
     losers.push((old_key, value))
@@ -345,8 +390,15 @@ pub fn ChangingMap.keep_only(edit self, winner: Old) -> List<(Old, V)> fails Bad
 // that key whatever is written to it, until it's removed or given another by a later ruling.
 pub fn ChangingMap.assign_key(edit self, take old_key: Old, take new_key: New) fails BadRuling {
   require @stage is not :ended
+  claim succeeds
+    == ((old self).awaits_ruling(old old_key)
+      and every other: Old { not (old self).has_landed_on(other, old new_key) })
+  claim if fails { identical(self, old self) } else { @holds(old old_key, old new_key) }
+  claim identical(@peek(old old_key), (old self).peek(old old_key)) and @size() == (old self).size()
+  claim @entries.agrees_except(old @entries, old old_key)
 
   if @contested_key_of(old_key) is none { fail :not_in_collision }
+  proof @storage_matches(new_key)
   if @entries.is_taken(new_key) { fail :key_taken }
   @scheme.assigned[old_key] = new_key
   @entries.move_to(old_key, new_key)
@@ -440,7 +492,16 @@ pub fn ChangingMap.abandon(edit self, limit: Size) -> Map<Old, V>? {
 
 // Returns the key that an entry collided on, if it's waiting for a ruling.
 fn ChangingMap.contested_key_of(self, old_key: Old) -> read New? {
-  if @stage is :abandoning { none } else { @entries.set_aside.new_key_of(old_key) }
+  claim if @stage is not :ended { (result is not none) == @awaits_ruling(old_key) }
+
+  if @stage is :abandoning { return none }
+  prove if @stage is :changing and @entries.new_key_of(old_key) is some(new_key) {
+    @is_contested(new_key) == (@entries.set_aside.group(new_key) is not none)
+  } by {
+    if @entries.new_key_of(old_key) is some(key) { @storage_matches(key) }
+  }
+
+  @entries.set_aside.new_key_of(old_key)
 }
 
 // Given a key that no converted entry has, fails if any other entry has it or may turn out to.
@@ -483,6 +544,10 @@ pub spec fn ChangingMap.is_contested(self, new_key: New) -> Bool {
       one != other and @has_landed_on(one, new_key) and @has_landed_on(other, new_key)
     }
   }
+}
+
+pub spec fn ChangingMap.awaits_ruling(self, old_key: Old) -> Bool {
+  @entries.new_key_of(old_key) is some(new_key) and @is_contested(new_key)
 }
 
 // No entry is unconverted, and none should have this key.
