@@ -6,8 +6,7 @@
 pub type Paired<Old: Key + Copy + Owned, New: Key + Copy + Owned, V: Owned> {
   old_keys: Set<Old>,
   by_new: Map<New, V>,
-}
-  claim @old_keys.size == @by_new.size
+} where old_keys.size == by_new.size
 
 // Makes room for `capacity` entries, so that the tables are set up once, and aren't rebuilt again
 // and again as they fill.

@@ -5,6 +5,8 @@ pub module
 
 part proofs/rekey
 
+must only panic explicitly
+
 import ./entries { Entries }
 import ./scheme { Scheme }
 
@@ -22,6 +24,12 @@ pub type ChangingMap<Old: Key + Copy + Owned, New: Key + Copy + Owned, V: Owned>
 
   // An assigned key doesn't outlive its entry.
   claim every old_key, _ in @scheme.assigned { @entries.get(old_key) is not none }
+
+  // Only a ruling overrides the caller's function.
+  claim every pub method { identical(@scheme.new_key_for, old @scheme.new_key_for) }
+  claim every pub method except [assign_key] {
+    every old_key, new_key in @scheme.assigned { (old @scheme.assigned).get(old_key) == new_key }
+  }
 
 // A change has ended once it has handed its entries over as a plain Map. Using it after that is a
 // bug, and panics, since a read would miss entries that exist and a write would be lost.
@@ -87,6 +95,7 @@ pub fn ChangingMap.new(
   take new_key_for: fn(Old, V) -> New,
 ) -> ChangingMap<Old, New, V> {
   claim result.stage is :changing and result.size() == (old map).size
+  claim identical(result.scheme.new_key_for, old new_key_for) and result.scheme.assigned.is_empty()
   claim every old_key: Old {
     identical(result.peek(old_key), (old map).get(old_key))
       and result.is_unconverted(old_key) == (old map).has(old_key)
@@ -517,6 +526,8 @@ fn refile<Old: Key + Copy + Owned, New: Key + Copy + Owned, V: Owned>(
   stage: Stage,
   old_key: Old,
 ) {
+  proved require entries.get(old_key) is not none
+
   if stage is :abandoning { return }
   new_key = scheme.key_for(old_key, entries.get(old_key) else never)
   entries.move_to(old_key, new_key)
