@@ -448,19 +448,9 @@ pub fn ChangingMap.finish(edit self) -> Map<New, V> fails Unfinished {
     if @entries.converted.get_by_new(new_key) is not none {
       any old_key: Old { @holds(old_key, new_key) }
     }
-  } by {
-    @storage_matches(new_key)
   }
 
   progress = @progress()
-  prove if progress.collisions > 0 { @is_contested(@entries.set_aside.groups.key_at(0)) }
-  prove if progress.unconverted > 0 { @is_unconverted(@entries.unconverted.key_at(0)) }
-  prove if progress.set_aside > 0 {
-    @entries.set_aside.last_key() is some(key)
-      and @entries.set_aside.new_key_of(key) is some(new_key)
-      and @entries.set_aside.groups.has(new_key)
-  }
-
   if progress.collisions > 0 { fail :collisions(progress.collisions) }
   if progress.unconverted > 0 { fail :unconverted(progress.unconverted) }
 
@@ -470,8 +460,8 @@ pub fn ChangingMap.finish(edit self) -> Map<New, V> fails Unfinished {
 }
 
 // Gives up the change for good, and moves at most `limit` entries back. Call it until it returns
-// the entries under their old keys. Meanwhile old keys work as before, and new ones fail. Writes
-// and rulings that removed entries aren't undone.
+// the entries under their old keys. Meanwhile old keys work as before, and new ones fail. No write
+// is undone, so an entry that a ruling removed stays removed.
 pub fn ChangingMap.abandon(edit self, limit: Size) -> Map<Old, V>? {
   require @stage is not :ended
   claim (result is none) == (limit < (old self).size() - (old self).progress().unconverted)

@@ -15,10 +15,8 @@ proof fn ChangingMap.storage_matches(self, new_key: New) {
     @entries.converted.get_by_new(new_key) is none
   }
 
+  // A group's first two members are the pair that `is_contested` asks for.
   if @entries.set_aside.group(new_key) is some(group) {
-    prove group.key_at(0) != group.key_at(1)
     prove @has_landed_on(group.key_at(0), new_key) and @has_landed_on(group.key_at(1), new_key)
   }
-
-  if @entries.converted.old_key_of(new_key) is some(holder) { prove @holds(holder, new_key) }
 }
