@@ -1,0 +1,75 @@
+// A bank moves from user names to account numbers while it keeps taking deposits. Ann has signed up
+// twice with one account, and Di was given Cy's number by mistake.
+
+import rekey { ChangingMap }
+
+data Account { number: Int, balance: Int }
+
+type Accounts = ChangingMap<Text, Int, Account>
+
+fn number_of(_name: Str, account: Account) -> Int { account.number }
+
+fn print_balance(accounts: Accounts, number: Int) {
+  found = accounts.get_by_new(number) catch why {
+    Console.print("  #{number}: {why}")
+    return
+  }
+
+  match found {
+    some(account) => Console.print("  #{number} holds {account.balance}")
+    none => Console.print("  #{number} definitely doesn't exist")
+  }
+}
+
+fn deposit(edit accounts: Accounts, name: Str, amount: Int) {
+  if not accounts.update(name, (edit account) => account.balance += amount) {
+    Console.print("  nobody is called {name}")
+  }
+}
+
+fn main() {
+  by_name = Map<Text, Account>.of_pairs([
+    ("ann", Account { number: 101, balance: 50 }),
+    ("annie", Account { number: 101, balance: 5 }),
+    ("bo", Account { number: 102, balance: 20 }),
+    ("cy", Account { number: 103, balance: 70 }),
+    ("di", Account { number: 103, balance: 30 }),
+  ])
+
+  var accounts = Accounts.new(by_name, number_of)
+
+  Console.print("Bo's account converts when he pays in by name")
+  print_balance(accounts, 102)
+  deposit(edit accounts, "bo", 10)
+  print_balance(accounts, 102)
+
+  // A real program would do one batch between requests, or on a timer.
+  Console.print("The rest convert two at a time")
+  while accounts.progress().unconverted > 0 {
+    accounts.convert(2)
+    Console.print("  {accounts.progress()}")
+  }
+
+  print_balance(accounts, 101)
+  print_balance(accounts, 999)
+
+  Console.print("Collisions wait for a ruling")
+  _ = accounts.finish() catch why { Console.print("  can't finish: {why}") }
+  for collision in accounts.collisions(10) {
+    Console.print("  #{collision.new_key}: {collision.old_keys.sorted().join(" and ")}")
+  }
+
+  Console.print("Ann's accounts are merged, and Di gets a number of her own")
+  for (_, duplicate) in accounts.keep_only("ann") {
+    deposit(edit accounts, "ann", duplicate.balance)
+  }
+
+  if not accounts.update("di", (edit account) => account.number = 104) {
+    panic("Di has an account")
+  }
+
+  by_number = accounts.finish()
+  for number in by_number.keys().sorted() {
+    Console.print("  #{number} holds {by_number[number].balance}")
+  }
+}

@@ -1,0 +1,11 @@
+import system { FakeLog, FakeStdout }
+
+test "the bank ends up with all its money under account numbers" {
+  var stdout = FakeStdout.new()
+  code = with Console = edit stdout, Log = FakeLog.new() { main() }
+  expect code == 0
+
+  printed = stdout.out.utf8_lossy()
+  expect printed.contains("can't finish: 2 collisions still to resolve")
+  expect printed.ends_with("  #101 holds 55\n  #102 holds 30\n  #103 holds 70\n  #104 holds 30\n")
+}
