@@ -1,5 +1,8 @@
 // Laws about several calls. This file has no "pub module" line, so the package's users can't import
 // it.
+//
+// The claims that no call panics are here because `must only panic explicitly` in rekey.stet would
+// stop an importer's release, which doesn't prove the claims that rule the panics out.
 
 import ./rekey { ChangingMap }
 
@@ -16,6 +19,7 @@ pub fn begin(take map: Map<Text, Int>, take numbers: Map<(Text, Int), Int>) -> N
 
 pub fn put_is_seen_through_both(edit map: Numbered, name: Text, value: Int) {
   require map.stage is :changing
+  claim never panics
   claim is_seen_through_both(map, name, value)
 
   map.put(name, value)
@@ -23,6 +27,7 @@ pub fn put_is_seen_through_both(edit map: Numbered, name: Text, value: Int) {
 
 pub fn update_is_seen_through_both(edit map: Numbered, name: Text, value: Int) {
   require map.stage is :changing, map.peek(name) is not none
+  claim never panics
   claim is_seen_through_both(map, name, value)
 
   _ = map.update(name, (edit stored) => stored = value)
@@ -30,6 +35,7 @@ pub fn update_is_seen_through_both(edit map: Numbered, name: Text, value: Int) {
 
 pub fn update_by_new_is_seen_through_both(edit map: Numbered, number: Int, value: Int) {
   require map.stage is :changing
+  claim never panics
   claim every name: Text {
     if (old map).holds(name, number) { succeeds and is_seen_through_both(map, name, value) }
   }
@@ -50,6 +56,7 @@ pub data Interrupted {}
 // A closure that fails after it has written doesn't leave the entry under a stale key.
 pub fn failed_update_is_seen_through_both(edit map: Numbered, name: Text, value: Int) {
   require map.stage is :changing, map.peek(name) is not none
+  claim never panics
   claim is_seen_through_both(map, name, value)
 
   _ = map.update(name, (edit stored) => {
@@ -61,6 +68,7 @@ pub fn failed_update_is_seen_through_both(edit map: Numbered, name: Text, value:
 // A generic method is proved for the types that it's called with, so this calls each of the rest.
 pub fn call_the_rest(edit map: Numbered, name: Text, number: Int, limit: Size) {
   require map.stage is not :ended
+  claim never panics
 
   map.convert(limit)
   _ = map.get(name)

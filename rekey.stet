@@ -5,8 +5,6 @@ pub module
 
 part proofs/rekey
 
-must only panic explicitly
-
 import ./entries { Entries }
 import ./scheme { Scheme }
 
