@@ -18,7 +18,7 @@ pub fn begin(take map: Map<Text, Int>, take numbers: Map<(Text, Int), Int>) -> N
 }
 
 pub fn put_is_seen_through_both(edit map: Numbered, name: Text, value: Int) {
-  require map.stage is :changing
+  require map.stage is not :ended
   claim never panics
   claim is_seen_through_both(map, name, value)
 
@@ -26,7 +26,7 @@ pub fn put_is_seen_through_both(edit map: Numbered, name: Text, value: Int) {
 }
 
 pub fn update_is_seen_through_both(edit map: Numbered, name: Text, value: Int) {
-  require map.stage is :changing, map.peek(name) is not none
+  require map.stage is not :ended, map.peek(name) is not none
   claim never panics
   claim is_seen_through_both(map, name, value)
 
@@ -34,7 +34,7 @@ pub fn update_is_seen_through_both(edit map: Numbered, name: Text, value: Int) {
 }
 
 pub fn update_by_new_is_seen_through_both(edit map: Numbered, number: Int, value: Int) {
-  require map.stage is :changing
+  require map.stage is not :ended
   claim never panics
   claim every name: Text {
     if (old map).holds(name, number) { succeeds and is_seen_through_both(map, name, value) }
@@ -43,19 +43,11 @@ pub fn update_by_new_is_seen_through_both(edit map: Numbered, number: Int, value
   _ = map.update_by_new(number, (edit stored) => stored = value)
 }
 
-// The old key gives this value. So does the entry's new key, unless another has landed there too.
-spec fn is_seen_through_both(map: Numbered, name: Text, value: Int) -> Bool {
-  map.stage is :changing
-    and map.peek(name) == value
-    and map.new_key_of(name) is some(number)
-    and (map.is_contested(number) or (map.get_by_new(number) returns found and found == value))
-}
-
 pub data Interrupted {}
 
 // A closure that fails after it has written doesn't leave the entry under a stale key.
 pub fn failed_update_is_seen_through_both(edit map: Numbered, name: Text, value: Int) {
-  require map.stage is :changing, map.peek(name) is not none
+  require map.stage is not :ended, map.peek(name) is not none
   claim never panics
   claim is_seen_through_both(map, name, value)
 
@@ -79,4 +71,13 @@ pub fn call_the_rest(edit map: Numbered, name: Text, number: Int, limit: Size) {
   map.remove(name)
   map.remove_by_new(number)
   if limit == 0 { _ = map.finish() } else { _ = map.abandon(limit) }
+}
+
+// The old key gives this value. So does the entry's new key, unless another entry has landed there
+// too or the change has been abandoned.
+spec fn is_seen_through_both(map: Numbered, name: Text, value: Int) -> Bool {
+  if map.stage is :ended or map.peek(name) != value { return false }
+  if map.stage is :abandoning { return true }
+  number = map.new_key_of(name) else return false
+  map.is_contested(number) or (map.get_by_new(number) returns found and found == value)
 }

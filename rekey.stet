@@ -23,6 +23,8 @@ pub type ChangingMap<Old: Key + Copy + Owned, New: Key + Copy + Owned, V: Owned>
   // An assigned key doesn't outlive its entry.
   claim every old_key, _ in @scheme.assigned { @entries.get(old_key) is not none }
 
+  claim every pub method except [finish, abandon] { @stage == old @stage }
+
   // Only a ruling overrides the caller's function.
   claim every pub method { identical(@scheme.new_key_for, old @scheme.new_key_for) }
   claim every pub method except [assign_key] {
@@ -123,7 +125,7 @@ pub fn ChangingMap.progress(self) -> Progress {
 // Converts `limit` entries, or all that remain if there are fewer.
 pub fn ChangingMap.convert(edit self, limit: Size) {
   require @stage is not :ended
-  claim @has_same_entries(old self) and @stage == old @stage
+  claim @has_same_entries(old self)
   claim if @stage is :changing {
     @progress().unconverted == max((old self).progress().unconverted - limit, 0)
   }
@@ -141,7 +143,7 @@ pub fn ChangingMap.convert(edit self, limit: Size) {
 // Converts one entry, if it exists and is still unconverted.
 pub fn ChangingMap.touch(edit self, old_key: Old) {
   require @stage is not :ended
-  claim @has_same_entries(old self) and @stage == old @stage
+  claim @has_same_entries(old self)
   claim if @stage is :changing {
     not @is_unconverted(old_key)
       and @progress().unconverted
@@ -269,7 +271,11 @@ pub fn ChangingMap.update_by_new<Old, New, V, E>(
   change: fn(edit V) fails E,
 ) -> Bool fails NoAnswer | E {
   require @stage is not :ended
-  claim if succeeds and not result { (old self).is_definite_miss(new_key) }
+  claim (succeeds and not result) == (@stage is :changing and (old self).is_definite_miss(new_key))
+  claim if succeeds and result {
+    any old_key: Old { (old self).holds(old_key, new_key) }
+  }
+
   claim @size() == (old self).size()
   claim every old_key: Old {
     if (old self).holds(old_key, new_key) { @only_wrote(old self, old_key) }
@@ -287,7 +293,7 @@ pub fn ChangingMap.remove(edit self, old_key: Old) -> ignorable V? {
   require @stage is not :ended
   claim identical(result, (old self).peek(old_key)) and @peek(old_key) is none
   claim @size() == (old self).size() - Int(result is not none)
-  claim @entries.agrees_except(old @entries, old_key) and @stage == old @stage
+  claim @entries.agrees_except(old @entries, old_key)
 
   _ = @scheme.assigned.swap_remove(old_key)
   @entries.remove(old_key)
@@ -296,7 +302,12 @@ pub fn ChangingMap.remove(edit self, old_key: Old) -> ignorable V? {
 // Removes the entry that `get_by_new` finds. None is a definite miss.
 pub fn ChangingMap.remove_by_new(edit self, new_key: New) -> ignorable V? fails NoAnswer {
   require @stage is not :ended
-  claim if succeeds and result is none { (old self).is_definite_miss(new_key) }
+  claim (succeeds and result is none)
+    == (@stage is :changing and (old self).is_definite_miss(new_key))
+  claim if succeeds and result is not none {
+    any old_key: Old { (old self).holds(old_key, new_key) }
+  }
+
   claim every old_key: Old {
     if (old self).holds(old_key, new_key) {
       succeeds
@@ -403,6 +414,9 @@ pub fn ChangingMap.assign_key(edit self, take old_key: Old, take new_key: New) f
   claim if fails { identical(self, old self) } else { @holds(old old_key, old new_key) }
   claim identical(@peek(old old_key), (old self).peek(old old_key)) and @size() == (old self).size()
   claim @entries.agrees_except(old @entries, old old_key)
+  claim every other: Old {
+    other == old old_key or @scheme.assigned.get(other) == (old @scheme.assigned).get(other)
+  }
 
   if @contested_key_of(old_key) is none { fail :not_in_collision }
   proof @storage_matches(new_key)
@@ -577,6 +591,5 @@ pub spec fn ChangingMap.has_same_entries(self, before: ChangingMap<Old, New, V>)
 pub spec fn ChangingMap.only_wrote(self, before: ChangingMap<Old, New, V>, old_key: Old) -> Bool {
   @entries.agrees_except(before.entries, old_key)
     and identical(@scheme, before.scheme)
-    and @stage == before.stage
     and (@stage is :abandoning or not @is_unconverted(old_key))
 }
