@@ -57,20 +57,39 @@ pub fn failed_update_is_seen_through_both(edit map: Numbered, name: Text, value:
   })
 }
 
+pub type Call =
+  | convert(Size)
+  | touch(Text)
+  | get(Text)
+  | get_by_new(Int)
+  | update(Text, Int)
+  | remove(Text)
+  | remove_by_new(Int)
+  | collisions(Size)
+  | keep_only(Text)
+  | assign_key(Text, Int)
+  | finish
+  | abandon(Size)
+
 // A generic method is proved for the types that it's called with, so this calls each of the rest.
-pub fn call_the_rest(edit map: Numbered, name: Text, number: Int, limit: Size) {
+pub fn make_call(edit map: Numbered, call: Call) {
   require map.stage is not :ended
   claim never panics
 
-  map.convert(limit)
-  _ = map.get(name)
-  _ = map.get_by_new(number)
-  _ = map.collisions(limit)
-  _ = map.keep_only(name)
-  map.assign_key(name, number)
-  map.remove(name)
-  map.remove_by_new(number)
-  if limit == 0 { _ = map.finish() } else { _ = map.abandon(limit) }
+  match call {
+    :convert(limit) => map.convert(limit)
+    :touch(name) => map.touch(name)
+    :get(name) => _ = map.get(name)
+    :get_by_new(number) => _ = map.get_by_new(number)
+    :update(name, value) => _ = map.update(name, (edit stored) => stored = value)
+    :remove(name) => _ = map.remove(name)
+    :remove_by_new(number) => _ = map.remove_by_new(number)
+    :collisions(limit) => _ = map.collisions(limit)
+    :keep_only(name) => _ = map.keep_only(name)
+    :assign_key(name, number) => map.assign_key(name, number)
+    :finish => _ = map.finish()
+    :abandon(limit) => _ = map.abandon(limit)
+  }
 }
 
 // The old key gives this value. So does the entry's new key, unless another entry has landed there
