@@ -14,3 +14,12 @@
 5. The change can't be completed while a collision is unresolved, or an entry is unconverted.
 6. Abandoning gives me back every entry under its old key, with all that I wrote.
 7. No call makes me wait for the whole map to convert, or to convert back.
+
+## Other rules
+- The order of entries isn't kept. Nor is it promised which entries a batch takes, or in what order collisions are listed.
+- If both collisions and unconverted entries remain, `finish` reports the collisions.
+- `assign_key` refuses a key that an entry has already landed on. An unconverted entry may still land there later, which is a new collision.
+- An assigned key is forgotten when its entry is removed.
+- If an update's closure fails partway, what it wrote stays, and the entry moves to the key that this calls for.
+- While a change is being abandoned, nothing converts, no collisions are listed, rulings fail with `:not_in_collision` and `new_key_of` is none. `progress` counts the entries that have yet to move back as converted or set aside.
+- `abandon(0)` gives up the change without moving anything.

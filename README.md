@@ -1,2 +1,86 @@
 # rekey
-A map that moves from one key scheme to another while it's in use.
+A map that moves from one key scheme to another while it's in use. You give it a `Map` and a function that says what each entry's new key is. It answers to both kinds of key while entries convert, sets aside those that collide until you rule on them, and ends by giving you a plain `Map` again.
+
+Add it with `stet add PATH/TO/rekey local/rekey`.
+
+```stet
+import local/rekey { ChangingMap }
+
+data Account { number: Int, balance: Int = 0 }
+
+fn number_of(_name: Str, account: Account) -> Int { account.number }
+
+fn main() {
+  var by_name = Map<Text, Account>()
+  by_name["ann"] = Account { number: 7, balance: 50 }
+  by_name["bo"] = Account { number: 8 }
+  by_name["bob"] = Account { number: 8 }
+
+  // Don't use by_name after this line, or it's copied and not moved.
+  var accounts = ChangingMap<Text, Int, Account>.new(by_name, number_of)
+
+  // Touching an entry converts it, and then it answers to both keys.
+  if accounts.update("ann", (edit account) => account.balance += 5) {
+    Console.print("{accounts.get_by_new(7)?.balance else 0}")  // 55
+  }
+
+  // In a running program, do one batch at a time between other work.
+  while accounts.progress().unconverted > 0 { accounts.convert(1000) }
+  Console.print("{accounts.progress()}")  // 1 of 3 converted, 2 set aside in 1 collision
+
+  accounts.assign_key("bob", 9)
+  by_number = accounts.finish()
+  Console.print("{by_number.keys().sorted()}")  // [7, 8, 9]
+}
+```
+
+demo/main.stet is a longer example, which merges two entries and handles each kind of miss.
+
+## Calls
+| Call | What it does |
+|-|-|
+| `new(map, new_key_for)` | Begins the change. `new_key_for(old_key, value)` is a named function, and may hold arguments, as in `look_up(_, _, table)`. |
+| `convert(limit)`, `touch(old)` | Convert a batch, or one entry. |
+| `progress()`, `size()`, `stage` | Count the entries that are unconverted, converted and set aside, and say whether the change is `:changing`, `:abandoning` or `:ended`. |
+| `get(old)`, `put(old, value)`, `update(old, change)`, `remove(old)` | Use an entry by its old key, which always works. The first three convert it. |
+| `peek(old)`, `new_key_of(old)` | Read an entry's value or its new key, and convert and copy nothing. |
+| `get_by_new(new)`, `update_by_new(new, change)`, `remove_by_new(new)`, `old_key_of(new)` | Use an entry by its new key. See below for a miss. |
+| `collisions(limit)`, `colliding_on(new)` | List what's waiting for a ruling. |
+| `keep_only(old)` | Rules for one entry, and removes and returns its rivals. |
+| `assign_key(old, new)` | Rules that an entry gets a different new key, which it keeps whatever is written to it. |
+| `finish()` | Drops the old keys, and returns a `Map` by new key. It fails while any collision or unconverted entry remains. |
+| `abandon(limit)` | Gives up for good, and moves a batch back. Call it until it returns a `Map` by old key. Old keys work meanwhile. |
+
+**A miss by new key** is `none` (or `false`) only when it's definite. Otherwise the call fails, with `:not_yet_known` while entries remain unconverted, `:collision` if several have landed on that key, or `:abandoned`. A key that finds an entry now may still collide later, when another entry converts.
+
+**A write** asks your function again, so it can move an entry to another new key. A collision also ends when writes or removals leave just one entry in it. Entries are only added by old key, so that abandoning can't lose one.
+
+**Once the change has ended,** use the `Map` that it returned. Any call on the `ChangingMap` then panics.
+
+## Pauses
+No call converts more entries than you ask it to. A few still take time in proportion to the map's size, about as long as a plain `Map` takes when it grows: an early conversion that sets up the new tables, one that makes a table grow, and `finish`, which frees the old keys. Listing a collision, or `keep_only`, takes time in proportion to that collision's size.
+
+These are one machine's times from test/large.stet, with Text keys that change to Ints.
+
+| | 1 million entries | 10 million |
+|-|-|-|
+| `new` | under 1 ms | under 1 ms |
+| A batch of 1,000, on average | 0.3 ms | 0.4 ms |
+| Setting up the new tables, once | 10 ms | 170 ms |
+| `finish` | 7 ms | 100 ms |
+| The longest batch, if every entry collides | 20 ms | 340 ms |
+| For comparison, a plain `Map`'s longest insert | 4 ms | 160 ms |
+
+## What's proved
+- No entry is ever in two places. Converting, a refused call and each batch of abandoning leave every value as it was, and a write or a removal leaves every other entry's value and new key alone.
+- Until the change is abandoned, a converted entry's new key is the one that your function gives for its current value, or the one that you assigned.
+- What's written through either key is then read through the old key, and through the new one unless that's in a collision or the change is abandoned.
+- A miss by new key is called definite exactly when no entry is unconverted and none has that key, unless the change is abandoned.
+- A key that two entries have landed on finds neither. `keep_only` hands back every entry that it removes, and `assign_key` removes none.
+- `finish` succeeds exactly when nothing is unconverted or in a collision, and the change isn't abandoned. Its `Map` has every entry under its new key, and nothing else. `abandon`'s has every entry under its old key, and nothing else.
+- `convert` and `abandon` move exactly as many entries as they're asked to, or all that remain.
+- No lookup, write, ruling or batch panics, unless your own function or closure does, or the change has ended.
+
+The proofs are checked for Text old keys, Int new keys and Int values, with any table as the key function (proved.stet). For `update` and `update_by_new`, they use closures that assign a value.
+
+Only tested, by comparing the package with a plain list: what `collisions` lists, how `progress` divides the entries that have landed, which reason a refusal gives, and that an assigned key outlasts a write. The times above are only measured. That a change isn't used after it has ended is checked on every call.
