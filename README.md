@@ -43,7 +43,7 @@ demo/main.stet is a longer example, which merges two entries and handles each ki
 | `convert(limit)`, `touch(old)` | Convert a batch, or one entry. |
 | `progress()`, `size()`, `stage` | Count the entries that are unconverted, converted and set aside, and say whether the change is `:changing`, `:abandoning` or `:ended`. |
 | `get(old)`, `put(old, value)`, `update(old, change)`, `remove(old)` | Use an entry by its old key, which always works. The first three convert it. |
-| `peek(old)`, `new_key_of(old)` | Read an entry's value or its new key, and convert and copy nothing. |
+| `peek(old)`, `new_key_of(old)` | Borrow an entry's value or its new key, without converting it. |
 | `get_by_new(new)`, `update_by_new(new, change)`, `remove_by_new(new)`, `old_key_of(new)` | Use an entry by its new key. See below for a miss. |
 | `collisions(limit)`, `colliding_on(new)` | List what's waiting for a ruling. |
 | `keep_only(old)` | Rules for one entry, and removes and returns its rivals. |
@@ -58,7 +58,7 @@ demo/main.stet is a longer example, which merges two entries and handles each ki
 **Once the change has ended,** use the `Map` that it returned. Any call on the `ChangingMap` then panics.
 
 ## Pauses
-No call converts more entries than you ask it to. A few still take time in proportion to the map's size, about as long as a plain `Map` takes when it grows: an early conversion that sets up the new tables, one that makes a table grow, and `finish`, which frees the old keys. Listing a collision, or `keep_only`, takes time in proportion to that collision's size.
+No call converts more entries than you ask it to. A few still take time in proportion to the map's size, as a plain `Map` does when it grows: an early conversion that sets up the new tables, one that makes a table grow, and `finish`, which frees the old keys. Listing a collision, or `keep_only`, takes time in proportion to that collision's size.
 
 These are one machine's times from test/large.stet, with Text keys that change to Ints.
 
