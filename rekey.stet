@@ -326,8 +326,33 @@ pub fn ChangingMap.remove_by_new(edit self, new_key: New) -> ignorable V? fails 
 // Returns `limit` of the collisions that wait for a ruling, or all of them if there are fewer.
 pub fn ChangingMap.collisions(self, limit: Size) -> List<Collision<Old, New>> {
   require @stage is not :ended
+  claim result.size == if @stage is :changing { min(limit, @progress().collisions) } else { 0 }
+
+  // Each is a real collision, with all of its entries, and none is listed twice.
+  claim every found in result {
+    @is_contested(found.new_key) and every old_key: Old {
+      found.old_keys.has(old_key) == @has_landed_on(old_key, found.new_key)
+    }
+  }
+
+  claim every i in 0..result.size {
+    every j in 0..i { result[i].new_key != result[j].new_key }
+  }
+
+  // Only the limit keeps a collision off the list.
+  claim every new_key: New {
+    if @is_contested(new_key) and limit >= @progress().collisions {
+      any found in result { found.new_key == new_key }
+    }
+  }
 
   if @stage is :abandoning { return [] }
+  prove every new_key: New {
+    @is_contested(new_key) == @entries.set_aside.groups.has(new_key)
+  } by {
+    @storage_matches(new_key)
+  }
+
   groups = @entries.set_aside.groups
   List.filled_by(min(limit, groups.size), at => {
     Collision { new_key: groups.key_at(at), old_keys: groups.value_at(at).keys() }

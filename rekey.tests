@@ -117,6 +117,16 @@ test "collisions are listed a few at a time" {
   expect map.colliding_on(2).sorted() == ["bo", "bob"] and map.colliding_on(3).is_empty()
 }
 
+test "no more collisions are listed than were asked for" {
+  var map = accounts([])
+  for at in 0..10 { map.put("user {at}", Account { number: at / 2 }) }
+
+  limit = each(0..=6)
+  listed = map.collisions(limit)
+  expect listed.size == min(limit, 5)
+  expect Set.of(listed.map(found => found.new_key)).size == listed.size
+}
+
 test "a ruling for one entry hands back its rivals" {
   var map = three_who_collide()
   losers = map.keep_only("anne")

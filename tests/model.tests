@@ -176,10 +176,13 @@ fn expect_same_answers(map: Accounts, model: Model) {
     expect map.colliding_on(number).sorted_by(name => Int(name)) == colliding
   }
 
-  listed = map.collisions(9)
-  expect listed.map(found => found.new_key).sorted() == model.collisions()
-  for found in listed {
-    expect found.old_keys.sorted_by(name => Int(name)) == model.landed_on(found.new_key)
+  expect map.collisions(9).map(found => found.new_key).sorted() == model.collisions()
+  for limit in [0, 1, 9] {
+    listed = map.collisions(limit)
+    expect listed.size == min(limit, model.collisions().size)
+    for found in listed {
+      expect found.old_keys.sorted_by(name => Int(name)) == model.landed_on(found.new_key)
+    }
   }
 
   if model.is_abandoned { return }
