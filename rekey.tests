@@ -172,6 +172,15 @@ test "completion is refused until every entry is converted and every collision i
   expect map.stage is :ended
 }
 
+test "a refusal to complete counts the collisions, and reports them before what's unconverted" {
+  var map = accounts([("ann", 1), ("anne", 1), ("annie", 1), ("bo", 2), ("bob", 2), ("cy", 3)])
+  map.touch("ann")
+  expect map.finish() fails :unconverted(5)
+
+  for name in ["anne", "annie", "bo", "bob"] { map.touch(name) }
+  expect map.finish() fails :collisions(2)
+}
+
 test "a change that has ended panics, and doesn't report a miss or accept a write" {
   sim.allow_panics(1)
   is_write = each(false, true)

@@ -1,6 +1,6 @@
 // Runs generated calls on a ChangingMap and on a plain list, and compares all that they answer.
 
-import rekey { ChangingMap, NoAnswer, Progress }
+import rekey { ChangingMap, NoAnswer, Progress, Unfinished }
 
 // With so few keys, steps often name the same entry, and entries often collide.
 type Name = ann | bo | cy | di | ed
@@ -14,6 +14,8 @@ type Step =
   | put(Name, Account)
   | update(Name, Account)
   | update_by_new(Number, Account)
+  | failing_update(Name, Account)
+  | failing_update_by_new(Number, Account)
   | remove(Name)
   | remove_by_new(Number)
   | convert(Limit)
@@ -23,6 +25,13 @@ type Step =
 type Accounts = ChangingMap<Name, Int, Account>
 
 fn number_of(_name: Name, account: Account) -> Int { account.number }
+
+data Interrupted {}
+
+fn write_and_fail(edit value: Account, account: Account) fails Interrupted {
+  value = account
+  fail Interrupted {}
+}
 
 // The model stores no index and no collisions. It searches its rows for each answer.
 data Row { name: Name, account: Account, is_converted: Bool = false, assigned: Int? = none }
@@ -59,6 +68,12 @@ fn Model.look_up(self, number: Int) -> Answer {
     [name] => :found(name)
     else => :refused(:collision)
   }
+}
+
+fn Model.why_unfinished(self) -> Unfinished? {
+  if @is_abandoned { return :abandoned }
+  if not @collisions().is_empty() { return :collisions(@collisions().size) }
+  if @unconverted() > 0 { :unconverted(@unconverted()) } else { none }
 }
 
 fn Model.touch(edit self, name: Name) {
@@ -101,6 +116,22 @@ fn take_step(edit map: Accounts, edit model: Model, step: Step) {
       :refused(why) => {
         expect refusal(() => _ = map.update_by_new(number, (edit value) => value = account)) == why
       }
+    }
+    :failing_update(name, account) => if model.account(name) is none {
+      expect not map.update(name, (edit value) => write_and_fail(edit value, account))
+    } else {
+      expect map.update(
+        name,
+        (edit value) => write_and_fail(edit value, account),
+      ) fails Interrupted {}
+      model.put(name, account)
+    }
+    :failing_update_by_new(number, account) => if model.look_up(number) is :found(name) {
+      expect map.update_by_new(
+        number,
+        (edit value) => write_and_fail(edit value, account),
+      ) fails Interrupted {}
+      model.put(name, account)
     }
     :remove(name) => {
       expect map.remove(name) == model.account(name)
@@ -149,12 +180,15 @@ fn take_step(edit map: Accounts, edit model: Model, step: Step) {
   }
 }
 
-fn refusal(call: fn() fails NoAnswer) -> NoAnswer? {
+fn refusal<E>(call: fn() fails E) -> E? {
   call() catch why { return why }
   none
 }
 
-fn expect_same_answers(map: Accounts, model: Model) {
+fn expect_same_answers(edit map: Accounts, model: Model) {
+  // A refusal comes first, so that the rest shows that it changed nothing.
+  if model.why_unfinished() is some(expected) { expect refusal(() => _ = map.finish()) == expected }
+
   expect map.size() == model.rows.size
   for name in Name.all {
     expect map.peek(name) == model.account(name) and map.new_key_of(name) == model.new_key(name)
@@ -198,10 +232,10 @@ fn expect_same_answers(map: Accounts, model: Model) {
 fn after_steps(start: Map<Name, Account>, steps: [Step]) -> (Accounts, Model) {
   var map = Accounts.new(start, number_of)
   var model = Model { rows: start.map((name, account) => Row { name, account }) }
-  expect_same_answers(map, model)
+  expect_same_answers(edit map, model)
   for step in steps {
     take_step(edit map, edit model, step)
-    expect_same_answers(map, model)
+    expect_same_answers(edit map, model)
   }
 
   (map, model)
@@ -209,15 +243,9 @@ fn after_steps(start: Map<Name, Account>, steps: [Step]) -> (Accounts, Model) {
 
 test "it completes exactly when the model would" (start: Map<Name, Account>, steps: List<Step>) {
   var (map, model) = after_steps(start, steps)
-  if model.collisions().is_empty() and model.unconverted() > 0 {
-    expect map.finish() fails :unconverted(_)
-    expect_same_answers(map, model)
-  }
-
   while model.unconverted() > 0 { take_step(edit map, edit model, :convert(2)) }
   for number in model.collisions() {
-    expect map.finish() fails :collisions(_)
-    expect_same_answers(map, model)
+    expect_same_answers(edit map, model)
     take_step(edit map, edit model, :keep_only(model.landed_on(number)[0]))
   }
 
@@ -240,7 +268,7 @@ test "it can be abandoned at any point, and used meanwhile" (
 
     // No call in between adds to the work that's left.
     take_step(edit map, edit model, step)
-    expect_same_answers(map, model)
+    expect_same_answers(edit map, model)
     expect map.size() - map.progress().unconverted <= to_move - limit
   }
 
