@@ -49,9 +49,24 @@ pub data Interrupted {}
 pub fn failed_update_is_seen_through_both(edit map: Numbered, name: Text, value: Int) {
   require map.stage is not :ended, map.peek(name) is not none
   claim never panics
-  claim is_seen_through_both(map, name, value)
+  claim fails and is_seen_through_both(map, name, value)
 
   _ = map.update(name, (edit stored) => {
+    stored = value
+    fail Interrupted {}
+  })
+}
+
+pub fn failed_update_by_new_is_seen_through_both(edit map: Numbered, number: Int, value: Int) {
+  require map.stage is not :ended
+  claim never panics
+  claim every name: Text {
+    if (old map).holds(name, number) {
+      fails Interrupted and is_seen_through_both(map, name, value)
+    }
+  }
+
+  _ = map.update_by_new(number, (edit stored) => {
     stored = value
     fail Interrupted {}
   })

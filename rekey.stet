@@ -194,6 +194,7 @@ pub fn ChangingMap.get_by_new(self, new_key: New) -> read V? fails NoAnswer {
   }
 
   claim (fails :collision) == @is_contested(new_key)
+  claim (fails :abandoned) == (@stage is :abandoning)
 
   if @stage is :abandoning { fail :abandoned }
   proof @storage_matches(new_key)
@@ -209,6 +210,7 @@ pub fn ChangingMap.old_key_of(self, new_key: New) -> read Old? fails NoAnswer {
   claim if @stage is :changing and @is_definite_miss(new_key) { succeeds and result is none }
   claim every old_key: Old { @holds(old_key, new_key) == (succeeds and result == old_key) }
   claim (fails :collision) == @is_contested(new_key)
+  claim (fails :abandoned) == (@stage is :abandoning)
 
   if @stage is :abandoning { fail :abandoned }
   proof @storage_matches(new_key)
@@ -282,6 +284,8 @@ pub fn ChangingMap.update_by_new<Old, New, V, E>(
   }
 
   claim identical(self, old self) or any old_key: Old { (old self).holds(old_key, new_key) }
+  claim (fails :collision) == (old self).is_contested(new_key)
+  claim (fails :abandoned) == (@stage is :abandoning)
 
   old_key = copy @old_key_of(new_key) else return false
   @update(old_key, change)
@@ -318,6 +322,8 @@ pub fn ChangingMap.remove_by_new(edit self, new_key: New) -> ignorable V? fails 
   }
 
   claim identical(self, old self) or any old_key: Old { (old self).holds(old_key, new_key) }
+  claim (fails :collision) == (old self).is_contested(new_key)
+  claim (fails :abandoned) == (@stage is :abandoning)
 
   old_key = copy try @old_key_of(new_key)
   @remove(old_key)
@@ -381,6 +387,7 @@ pub fn ChangingMap.colliding_on(self, new_key: New) -> List<Old> {
 pub fn ChangingMap.keep_only(edit self, winner: Old) -> List<(Old, V)> fails BadRuling {
   require @stage is not :ended
   claim succeeds == (old self).awaits_ruling(winner)
+  claim succeeds or fails :not_in_collision
   claim if fails { identical(self, old self) } else { @size() + result.size == (old self).size() }
   claim if succeeds {
     (old self).new_key_of(winner) is some(new_key) and @holds(winner, new_key)
@@ -436,6 +443,7 @@ pub fn ChangingMap.assign_key(edit self, take old_key: Old, take new_key: New) f
   claim succeeds
     == ((old self).awaits_ruling(old old_key)
       and every other: Old { not (old self).has_landed_on(other, old new_key) })
+  claim (fails :not_in_collision) == not (old self).awaits_ruling(old old_key)
   claim if fails { identical(self, old self) } else { @holds(old old_key, old new_key) }
   claim identical(@peek(old old_key), (old self).peek(old old_key)) and @size() == (old self).size()
   claim @entries.agrees_except(old @entries, old old_key)
@@ -459,6 +467,15 @@ pub fn ChangingMap.finish(edit self) -> Map<New, V> fails Unfinished {
     identical(self, old self)
   } else {
     @stage is :ended and result.size == (old self).size()
+  }
+
+  // A refusal says what's in the way, and how much of it.
+  claim (fails :abandoned) == (old @stage is :abandoning)
+  claim if fails :collisions(count) { count > 0 and count == (old self).progress().collisions }
+  claim if fails :unconverted(count) {
+    count > 0
+      and count == (old self).progress().unconverted
+      and every new_key: New { not (old self).is_contested(new_key) }
   }
 
   // No entry is lost or overwritten, and none appears from nowhere.
