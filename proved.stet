@@ -72,6 +72,19 @@ pub fn failed_update_by_new_is_seen_through_both(edit map: Numbered, number: Int
   })
 }
 
+// The map never picks a winner: whatever converts, two entries that have landed on one key stay
+// there, and that key finds neither.
+pub fn converting_ends_no_collision(edit map: Numbered, limit: Size, name: Text) {
+  require map.stage is :changing
+  claim every number: Int {
+    if (old map).is_contested(number) { map.get_by_new(number) fails :collision }
+  }
+
+  map.convert(limit)
+  map.touch(name)
+  _ = map.get(name)
+}
+
 pub type Call =
   | convert(Size)
   | touch(Text)

@@ -25,10 +25,28 @@ pub type ChangingMap<Old: Key + Copy + Owned, New: Key + Copy + Owned, V: Owned>
 
   claim every pub method except [finish, abandon] { @stage == old @stage }
 
+  // No call but a batch converts more than one entry, and only abandoning moves one back.
+  claim every pub method except [convert, abandon] {
+    @entries.unconverted.size >= old @entries.unconverted.size - 1
+  }
+
+  claim every pub method {
+    if @stage is :changing {
+      every old_key, _ in @entries.unconverted { (old @entries.unconverted).has(old_key) }
+    }
+  }
+
   // Only a ruling overrides the caller's function.
   claim every pub method { identical(@scheme.new_key_for, old @scheme.new_key_for) }
   claim every pub method except [assign_key] {
     every old_key, new_key in @scheme.assigned { (old @scheme.assigned).get(old_key) == new_key }
+  }
+
+  // A ruling stands for as long as its entry does, unless a later one replaces it.
+  claim every pub method except [assign_key] {
+    every old_key, new_key in old @scheme.assigned {
+      @entries.get(old_key) is none or @scheme.assigned.get(old_key) == new_key
+    }
   }
 
 // A change has ended once it has handed its entries over as a plain Map. Using it after that is a
@@ -114,6 +132,19 @@ pub fn ChangingMap.progress(self) -> Progress {
   require @stage is not :ended
   claim result.unconverted + result.converted + result.set_aside == @size()
 
+  // Each count is of a table that holds just the entries that it's meant to count. The claims of
+  // `collisions` do the same for the last one.
+  claim result.unconverted == @entries.unconverted.size and every old_key: Old {
+    @entries.unconverted.has(old_key) == @is_unconverted(old_key)
+  }
+
+  claim result.set_aside == @entries.set_aside.size() and every old_key: Old {
+    if @stage is :changing {
+      (@entries.set_aside.get(old_key) is not none) == @awaits_ruling(old_key)
+    }
+  }
+
+  proof @groups_are_collisions()
   Progress {
     unconverted: @entries.unconverted.size,
     converted: @entries.converted.size(),
@@ -128,6 +159,8 @@ pub fn ChangingMap.convert(edit self, limit: Size) {
   claim @has_same_entries(old self)
   claim if @stage is :changing {
     @progress().unconverted == max((old self).progress().unconverted - limit, 0)
+  } else {
+    identical(self, old self)
   }
 
   if @stage is :abandoning { return }
@@ -143,7 +176,7 @@ pub fn ChangingMap.convert(edit self, limit: Size) {
 // Converts one entry, if it exists and is still unconverted.
 pub fn ChangingMap.touch(edit self, old_key: Old) {
   require @stage is not :ended
-  claim @has_same_entries(old self)
+  claim @has_same_entries(old self) and @entries.agrees_except(old @entries, old_key)
   claim if @stage is :changing {
     not @is_unconverted(old_key)
       and @progress().unconverted
@@ -158,7 +191,7 @@ pub fn ChangingMap.touch(edit self, old_key: Old) {
 pub fn ChangingMap.get<Old, New, V: Owned + Copy>(edit self, old_key: Old) -> V? {
   require @stage is not :ended
   claim identical(result, (old self).peek(old_key)) and @has_same_entries(old self)
-  claim if @stage is :changing { not @is_unconverted(old_key) }
+  claim @only_wrote(old self, old_key)
 
   @touch(old_key)
   copy try @entries.get(old_key)
@@ -353,13 +386,16 @@ pub fn ChangingMap.collisions(self, limit: Size) -> List<Collision<Old, New>> {
   }
 
   if @stage is :abandoning { return [] }
-  prove every new_key: New {
-    @is_contested(new_key) == @entries.set_aside.groups.has(new_key)
-  } by {
-    @storage_matches(new_key)
+  proof @groups_are_collisions()
+  groups = @entries.set_aside.groups
+
+  // Without this step the proof takes a long search.
+  prove every at in 0..groups.size {
+    every old_key: Old {
+      groups.value_at(at).keys().has(old_key) == @has_landed_on(old_key, groups.key_at(at))
+    }
   }
 
-  groups = @entries.set_aside.groups
   List.filled_by(min(limit, groups.size), at => {
     Collision { new_key: groups.key_at(at), old_keys: groups.value_at(at).keys() }
   })
@@ -447,6 +483,7 @@ pub fn ChangingMap.assign_key(edit self, take old_key: Old, take new_key: New) f
   claim if fails { identical(self, old self) } else { @holds(old old_key, old new_key) }
   claim identical(@peek(old old_key), (old self).peek(old old_key)) and @size() == (old self).size()
   claim @entries.agrees_except(old @entries, old old_key)
+  claim if succeeds { @scheme.assigned.get(old old_key) == old new_key }
   claim every other: Old {
     other == old old_key or @scheme.assigned.get(other) == (old @scheme.assigned).get(other)
   }
@@ -492,16 +529,13 @@ pub fn ChangingMap.finish(edit self) -> Map<New, V> fails Unfinished {
   }
 
   if @stage is :abandoning { fail :abandoned }
-  prove every new_key: New {
-    @is_contested(new_key) == @entries.set_aside.groups.has(new_key)
-  } by {
-    @storage_matches(new_key)
-  }
-
+  proof @groups_are_collisions()
   prove every new_key: New {
     if @entries.converted.get_by_new(new_key) is not none {
       any old_key: Old { @holds(old_key, new_key) }
     }
+  } by {
+    @storage_matches(new_key)
   }
 
   progress = @progress()

@@ -20,3 +20,14 @@ proof fn ChangingMap.storage_matches(self, new_key: New) {
     prove @has_landed_on(group.key_at(0), new_key) and @has_landed_on(group.key_at(1), new_key)
   }
 }
+
+// Until the change is abandoned, a key has a group exactly when it's contested.
+proof fn ChangingMap.groups_are_collisions(self) {
+  claim every new_key: New {
+    if @stage is :changing {
+      @is_contested(new_key) == @entries.set_aside.groups.has(new_key)
+    }
+  } by {
+    if @stage is :changing { @storage_matches(new_key) }
+  }
+}
