@@ -1,5 +1,6 @@
 // A bank moves from user names to account numbers while it keeps taking deposits. Ann has signed up
-// twice with one account, and Di was given Cy's number by mistake.
+// twice with one account, and Di was given Cy's number by mistake. A trial run comes first, and is
+// abandoned.
 
 import rekey { ChangingMap }
 
@@ -27,6 +28,16 @@ fn deposit(edit accounts: Accounts, name: Str, amount: Int) {
   }
 }
 
+// Converts everything to see what would collide, and then goes back to names.
+fn trial_run(take by_name: Map<Text, Account>) -> Map<Text, Account> {
+  var accounts = Accounts.new(by_name, number_of)
+  while accounts.progress().unconverted > 0 { accounts.convert(2) }
+  Console.print("A trial run gets to {accounts.progress()}, and is abandoned")
+  loop {
+    if accounts.abandon(2) is some(restored) { return restored }
+  }
+}
+
 fn main() {
   by_name = Map<Text, Account>.of_pairs([
     ("ann", Account { number: 101, balance: 50 }),
@@ -36,7 +47,7 @@ fn main() {
     ("di", Account { number: 103, balance: 30 }),
   ])
 
-  var accounts = Accounts.new(by_name, number_of)
+  var accounts = Accounts.new(trial_run(by_name), number_of)
 
   Console.print("Bo's account converts when he pays in by name")
   print_balance(accounts, 102)

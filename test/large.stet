@@ -1,5 +1,8 @@
 // Runs whole changes on a large map, checks that nothing is lost, and shows the longest that any
 // one call took. The map has a million entries, or as many as the argument says.
+//
+// The times depend on what else the machine is doing, so they aren't checked. work.sh and
+// tests/memory.tests check for long pauses by counts that don't.
 
 import random
 import rekey { ChangingMap }
@@ -16,6 +19,7 @@ BadArguments is Shown {
 type Accounts = ChangingMap<Text, Int, Account>
 
 fn own_number(_name: Str, account: Account) -> Int { account.number }
+fn shared_by_two(_name: Str, account: Account) -> Int { account.number / 2 }
 fn same_number(_name: Str, _account: Account) -> Int { 0 }
 
 // Repeats a call until it returns false.
@@ -83,6 +87,27 @@ fn use_and_finish(size: Size) {
   }
 }
 
+// A pair with an even key loses an entry, and one with an odd key keeps both.
+fn rule_and_finish(size: Size) {
+  var accounts = begin(size, shared_by_two), handed_back = 0
+  convert_all(edit accounts)
+  time("list a collision and rule", () => {
+    [collision] = accounts.collisions(1) else return false
+    if collision.new_key % 2 == 0 {
+      handed_back += accounts.keep_only(collision.old_keys[0]).size
+    } else {
+      accounts.assign_key(collision.old_keys[0], -collision.new_key)
+    }
+
+    true
+  })
+
+  pairs = size / 2
+  if handed_back != pairs.ceil_div(2) or accounts.finish().size != size - handed_back {
+    panic("a ruling lost an entry, or kept one that it should have handed back")
+  }
+}
+
 fn convert_and_abandon(size: Size, take new_key_for: fn(Text, Account) -> Int) {
   var accounts = begin(size, new_key_for), by_name: Map<Text, Account>? = none
   convert_all(edit accounts)
@@ -106,6 +131,8 @@ fn main() {
 
   Console.print("Completing a change that's in use")
   use_and_finish(size)
+  Console.print("\nRuling when the entries collide in pairs")
+  rule_and_finish(size)
   Console.print("\nAbandoning at the last moment")
   convert_and_abandon(size, own_number)
   Console.print("\nAbandoning when every entry has landed on one key")
