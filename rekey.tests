@@ -181,15 +181,63 @@ test "a refusal to complete counts the collisions, and reports them before what'
   expect map.finish() fails :collisions(2)
 }
 
+type Method =
+  | size
+  | progress
+  | convert
+  | touch
+  | get
+  | peek
+  | new_key_of
+  | get_by_new
+  | old_key_of
+  | put
+  | update
+  | update_by_new
+  | remove
+  | remove_by_new
+  | collisions
+  | colliding_on
+  | keep_only
+  | assign_key
+  | finish
+  | abandon
+
+fn call(edit map: Accounts, method: Method) {
+  match method {
+    :size => _ = map.size()
+    :progress => _ = map.progress()
+    :convert => map.convert(1)
+    :touch => map.touch("ann")
+    :get => _ = map.get("ann")
+    :peek => _ = map.peek("ann")
+    :new_key_of => _ = map.new_key_of("ann")
+    :get_by_new => _ = map.get_by_new(1)
+    :old_key_of => _ = map.old_key_of(1)
+    :put => _ = map.put("bo", Account { number: 2 })
+    :update => _ = map.update("ann", (edit account) => account.balance = 5)
+    :update_by_new => _ = map.update_by_new(1, (edit account) => account.balance = 5)
+    :remove => _ = map.remove("ann")
+    :remove_by_new => _ = map.remove_by_new(1)
+    :collisions => _ = map.collisions(1)
+    :colliding_on => _ = map.colliding_on(1)
+    :keep_only => _ = map.keep_only("ann")
+    :assign_key => map.assign_key("ann", 2)
+    :finish => _ = map.finish()
+    :abandon => _ = map.abandon(1)
+  }
+}
+
 test "a change that has ended panics, and doesn't report a miss or accept a write" {
   sim.allow_panics(1)
-  is_write = each(false, true)
+  is_abandoned = each(false, true)
+  method = each(Method.all)
   expect tasks.isolated(() => {
     var map = accounts([("ann", 1)])
     map.convert(1)
-    _ = map.finish()
-    if is_write { _ = map.put("bo", Account { number: 2 }) } else { _ = map.get_by_new(1) }
-  }) fails tasks.StopReport { .. }
+    if is_abandoned { _ = map.abandon(1) } else { _ = map.finish() }
+    call(edit map, method)
+  }) fails tasks.StopReport { reason: :panic, .. }
 }
 
 test "abandoning gives back every entry, with what was written to it" {
