@@ -86,14 +86,20 @@ pub fn converting_ends_no_collision(edit map: Numbered, limit: Size, name: Text)
 }
 
 pub type Call =
+  | size
+  | progress
   | convert(Size)
   | touch(Text)
   | get(Text)
+  | peek(Text)
+  | new_key_of(Text)
   | get_by_new(Int)
+  | old_key_of(Int)
   | update(Text, Int)
   | remove(Text)
   | remove_by_new(Int)
   | collisions(Size)
+  | colliding_on(Int)
   | keep_only(Text)
   | assign_key(Text, Int)
   | finish
@@ -105,14 +111,20 @@ pub fn make_call(edit map: Numbered, call: Call) {
   claim never panics
 
   match call {
+    :size => _ = map.size()
+    :progress => _ = map.progress()
     :convert(limit) => map.convert(limit)
     :touch(name) => map.touch(name)
     :get(name) => _ = map.get(name)
+    :peek(name) => _ = map.peek(name)
+    :new_key_of(name) => _ = map.new_key_of(name)
     :get_by_new(number) => _ = map.get_by_new(number)
+    :old_key_of(number) => _ = map.old_key_of(number)
     :update(name, value) => _ = map.update(name, (edit stored) => stored = value)
     :remove(name) => _ = map.remove(name)
     :remove_by_new(number) => _ = map.remove_by_new(number)
     :collisions(limit) => _ = map.collisions(limit)
+    :colliding_on(number) => _ = map.colliding_on(number)
     :keep_only(name) => _ = map.keep_only(name)
     :assign_key(name, number) => map.assign_key(name, number)
     :finish => _ = map.finish()

@@ -208,6 +208,7 @@ pub fn ChangingMap.peek(self, old_key: Old) -> read V? {
 // entry is unconverted, or doesn't exist.
 pub fn ChangingMap.new_key_of(self, old_key: Old) -> read New? {
   require @stage is not :ended
+  claim every new_key: New { (result == new_key) == @has_landed_on(old_key, new_key) }
 
   if @stage is :abandoning { none } else { @entries.new_key_of(old_key) }
 }
@@ -374,6 +375,7 @@ pub fn ChangingMap.collisions(self, limit: Size) -> List<Collision<Old, New>> {
     }
   }
 
+  claim every found in result { found.old_keys.size == @colliding_on(found.new_key).size }
   claim every i in 0..result.size {
     every j in 0..i { result[i].new_key != result[j].new_key }
   }
