@@ -531,7 +531,6 @@ pub fn ChangingMap.finish(edit self) -> Map<New, V> fails Unfinished {
   }
 
   if @stage is :abandoning { fail :abandoned }
-  proof @groups_are_collisions()
   prove every new_key: New {
     if @entries.converted.get_by_new(new_key) is not none {
       any old_key: Old { @holds(old_key, new_key) }
