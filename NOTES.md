@@ -5,6 +5,7 @@
 - **What if a write changes what the function gives?** Here the entry moves to its new key, and may collide there. Otherwise an entry's key would depend on when it happened to convert.
 - **Is a hit by new key final?** Not while entries remain unconverted, since one of them may yet land on that key. The hit is given anyway, because the spec only holds back misses.
 - **What is a ruling?** The spec doesn't say. Here it either keeps one entry and hands the others back, or gives one entry a different new key.
+- **How long is a long pause?** The spec gives no number. Here a call may take about as long as a plain Map's growth does, which is in proportion to the map's size (README.md, Pauses). A fixed limit would need tables that grow in steps.
 
 ## Rules that must always hold
 1. Every entry exists exactly once. Nothing that the map does by itself loses, doubles or alters one.

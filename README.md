@@ -58,7 +58,7 @@ demo/main.stet is a longer example, which merges two entries and handles each ki
 **Once the change has ended,** use the `Map` that it returned. Any call on the `ChangingMap` then panics.
 
 ## Pauses
-No call converts more entries than you ask it to. A few still take time in proportion to the map's size, as a plain `Map` does when it grows: an early conversion that sets up the new tables, one that makes a table grow, and `finish`, which frees the old keys. Listing a collision, or `keep_only`, takes time in proportion to that collision's size.
+No call converts more entries than you ask it to. A few still take time in proportion to the map's size, as a plain `Map` does when it grows: the one that sets up the new tables when a few entries have reached them, one that makes a table grow because entries were added or set aside, and `finish`, which frees the old keys. Listing a collision, or `keep_only`, takes time in proportion to that collision's size.
 
 These are one machine's times from test/large.stet, with Text keys that change to Ints.
 
@@ -73,14 +73,24 @@ These are one machine's times from test/large.stet, with Text keys that change t
 
 ## What's proved
 - No entry is ever in two places. Converting, a refused call and each batch of abandoning leave every value as it was, and a write or a removal leaves every other entry's value and new key alone.
-- Until the change is abandoned, a converted entry's new key is the one that your function gives for its current value, or the one that you assigned.
-- What's written through either key is then read through the old key, and through the new one unless that's in a collision or the change is abandoned.
+- Until the change is abandoned, a converted entry's new key is the one that your function gives for its current value, or the one that you assigned. An assigned key lasts until its entry is removed or you assign it another.
+- What's written through either key is then read through the old key, and through the new one unless that's in a collision or the change is abandoned. That holds even if an update's closure fails after it has written.
 - A miss by new key is called definite exactly when no entry is unconverted and none has that key, unless the change is abandoned.
-- A key that two entries have landed on finds neither. `keep_only` hands back every entry that it removes, and `assign_key` removes none.
+- A key that two entries have landed on finds neither, and converting never ends a collision. `keep_only` hands back every entry that it removes, and `assign_key` removes none.
+- Until the change is abandoned, `collisions` lists as many as you ask for, or all that there are, each once and with exactly the entries that are in it. `progress` counts each entry as what it is, and counts the collisions.
 - `finish` succeeds exactly when nothing is unconverted or in a collision, and the change isn't abandoned. Its `Map` has every entry under its new key, and nothing else. `abandon`'s has every entry under its old key, and nothing else.
-- `convert` and `abandon` move exactly as many entries as they're asked to, or all that remain.
+- Each refusal gives the right reason, and `finish`'s gives the right number.
+- `convert` and `abandon` move exactly as many entries as they're asked to, or all that remain, except that `convert` does nothing once the change is abandoned. No other call converts more than one, and none moves an entry back until you abandon.
 - No lookup, write, ruling or batch panics, unless your own function or closure does, or the change has ended.
 
-The proofs are checked for Text old keys, Int new keys and Int values, with any table as the key function (proved.stet). For `update` and `update_by_new`, they use closures that assign a value.
+### Where the proofs stop
+They're checked for Text old keys, Int new keys and Int values, with any table as the key function (proved.stet). For `update` and `update_by_new`, they use a closure that assigns a value, and one that assigns it and then fails. They count the entries that a call moves, and say nothing of the time or memory that it takes.
 
-Only tested, by comparing the package with a plain list: what `collisions` lists, how `progress` divides the entries that have landed, which reason a refusal gives, and that an assigned key outlasts a write. The times above are only measured. That a change isn't used after it has ended is checked on every call.
+`stet prove` also proves the package as the demo and test/large.stet use it. If one of those doesn't call a method, it lists that method's proof steps as "not proved, since this program doesn't build their code". That's only about that program, since proved.stet calls every method.
+
+## What's only tested
+- **Pauses,** with Int keys and values. On 100,000 entries, test/work.sh checks that each kind of call takes no more work than converting about 30 of them, and that setting up the new tables takes under 2% of the work of converting them all. tests/memory.tests checks that `new` asks for no memory beyond the new tables' room, and that converting without collisions, `finish` and `abandon` ask for none. So no table is copied, rebuilt or grown there.
+- **Other types of key and value,** including values that can't be copied. tests/model.tests compares generated calls with a plain list.
+- **The messages** that progress and refusals print.
+
+The times above are only measured. test/large.stet checks that a million entries come through, and doesn't check its times. That a change isn't used after it has ended is checked on every call.
