@@ -89,7 +89,7 @@ They're checked for Text old keys, Int new keys and Int values, with any table a
 `stet prove` also proves the package as the demo and test/large.stet use it. If one of those doesn't call a method, it lists that method's proof steps as "not proved, since this program doesn't build their code". That's only about that program, since proved.stet calls every method.
 
 ## What's only tested
-- **Pauses,** with Int keys and values. On 100,000 entries, test/work.sh checks that each kind of call takes no more work than converting about 30 of them, and that setting up the new tables takes under 2% of the work of converting them all. tests/memory.tests checks that `new` asks for no memory beyond the new tables' room, and that converting without collisions, `finish` and `abandon` ask for none. So no table is copied, rebuilt or grown there.
+- **Pauses,** with Int keys and values. On 100,000 entries, test/work.sh checks that each kind of call, given a small batch or a small collision to list, takes no more work than converting about 30 entries, and that setting up the new tables takes under 2% of the work of converting them all. tests/memory.tests checks that `new` asks for no memory beyond the new tables' room, and that converting without collisions, `finish` and `abandon` ask for none. So no table is copied, rebuilt or grown there.
 - **Other types of key and value,** including values that can't be copied. tests/model.tests compares generated calls with a plain list.
 - **The messages** that progress and refusals print.
 
