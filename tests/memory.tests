@@ -1,7 +1,9 @@
 // Copying a map, rebuilding it and growing one of its tables each make the caller wait for every
 // entry. They all ask for memory too, and unlike time that can be counted exactly.
 
+import runtime
 import sim
+import tasks
 import ./numbers { Numbers, begin, plain_map, value_as_key }
 
 const size = 5000
@@ -43,4 +45,32 @@ test "abandoning moves entries back into the room that they left, and hands that
   }) == 0
 
   expect by_old == plain_map(size)
+}
+
+// Returns how many bytes of the heap the change that `make` returns is holding.
+fn bytes_held<E: Copy>(make: fn() -> Numbers fails E) -> Int {
+  // The runtime only counts what's left where there's a limit.
+  tasks.isolated(limits: tasks.Limits { memory: 64 << 20 }, () => {
+    before = memory_left()
+    map = make()
+    held = before - memory_left()
+    _ = take map
+    held
+  })
+}
+
+fn memory_left() -> Int {
+  runtime.read(:memory_left) else panic("there's a limit on memory")
+}
+
+test "completing frees the table of old keys, even if the change itself is kept" {
+  // This shows that the count sees a table.
+  expect bytes_held(() => begin(size)) >= size * 16
+
+  expect bytes_held(() => {
+    var map = begin(size)
+    map.convert(size)
+    _ = map.finish()
+    map
+  }) == 0
 }
