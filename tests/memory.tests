@@ -74,3 +74,31 @@ test "completing frees the table of old keys, even if the change itself is kept"
     map
   }) == 0
 }
+
+// With so few new keys, entries often collide.
+type Number = Int where 0 <= it <= 7
+
+fn from_table(old_key: Int, _value: Int, numbers: List<Number>) -> Int { numbers[old_key] }
+
+test "a change that has ended holds no memory, whatever happened before" (
+  numbers: List<Number>,
+  first_batch: u8,
+  rulings: u8,
+  is_abandoned: Bool,
+) {
+  expect bytes_held(() => {
+    var map = Numbers.new(plain_map(numbers.size), from_table(_, _, numbers))
+    map.convert(first_batch)
+    for found in map.collisions(rulings) { map.assign_key(found.old_keys[0], -1 - found.new_key) }
+
+    if is_abandoned {
+      while map.abandon(2) is none {}
+    } else {
+      map.convert(numbers.size)
+      for found in map.collisions(numbers.size) { _ = map.keep_only(found.old_keys[0]) }
+      _ = map.finish()
+    }
+
+    map
+  }) == 0
+}
