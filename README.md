@@ -55,10 +55,10 @@ demo/main.stet is a longer example, which merges two entries and handles each ki
 
 **A write** asks your function again, so it can move an entry to another new key. A collision also ends when writes or removals leave just one entry in it. Entries are only added by old key, so that abandoning can't lose one.
 
-**Once the change has ended,** use the `Map` that it returned. Any call on the `ChangingMap` then panics.
+**Once the change has ended,** use the `Map` that it returned. The `ChangingMap` then holds no memory, not even your function's arguments, and any call on it panics.
 
 ## Pauses
-No call converts more entries than you ask it to. A few still take time in proportion to the map's size, as a plain `Map` does when it grows: the one that sets up the new tables when a few entries have reached them, one that makes a table grow because entries were added or set aside, and `finish`, which frees the old keys. Listing a collision, or `keep_only`, takes time in proportion to that collision's size.
+No call converts more entries than you ask it to. A few still take time in proportion to the map's size, as a plain `Map` does when it grows: the one that sets up the new tables when a few entries have reached them, one that makes a table grow because entries were added or set aside, and the one that ends the change, which frees the keys and tables that are no longer needed, and whatever your function holds. Listing a collision, or `keep_only`, takes time in proportion to that collision's size.
 
 These are one machine's times from test/large.stet, with Text keys that change to Ints.
 
@@ -90,6 +90,7 @@ They're checked for Text old keys, Int new keys and Int values, with any table a
 
 ## What's only tested
 - **Pauses,** with Int keys and values. On 100,000 entries, test/work.sh checks that each kind of call, given a small batch or a small collision to list, takes no more work than converting about 30 entries, and that setting up the new tables takes under 2% of the work of converting them all. tests/memory.tests checks that `new` asks for no memory beyond the new tables' room, and that converting without collisions, `finish` and `abandon` ask for none. So no table is copied, rebuilt or grown there.
+- **That a change holds no memory once it has ended** (tests/memory.tests).
 - **Other types of key and value,** including values that can't be copied. tests/model.tests compares generated calls with a plain list.
 - **The messages** that progress and refusals print.
 

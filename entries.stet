@@ -119,23 +119,23 @@ pub fn Entries.unconvert_one(edit self) {
   @add_unconverted(old_key, value)
 }
 
-// Returns the entries under their old keys, and leaves nothing behind.
-pub fn Entries.take_unconverted(edit self) -> Map<Old, V> {
+// Returns the entries under their old keys, and frees the other tables.
+pub fn Entries.into_unconverted(take self) -> Map<Old, V> {
   proved require @converted.size() == 0 and @set_aside.size() == 0
-  claim identical(result, old @unconverted) and @size() == 0
+  claim identical(result, old @unconverted)
 
-  replace(edit @unconverted, Map())
+  take @unconverted
 }
 
-// Returns the entries under their new keys, and leaves nothing behind.
-pub fn Entries.take_converted(edit self) -> Map<New, V> {
+// Returns the entries under their new keys, and frees the other tables.
+pub fn Entries.into_converted(take self) -> Map<New, V> {
   proved require @unconverted.is_empty() and @set_aside.size() == 0
-  claim result.size == (old self).size() and @size() == 0
+  claim result.size == (old self).size()
   claim every new_key: New {
     identical(result.get(new_key), (old @converted).get_by_new(new_key))
   }
 
-  replace(edit @converted, Paired.new(0)).into_map()
+  (take @converted).into_map()
 }
 
 // Every entry but one has the same value and the same new key as before.

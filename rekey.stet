@@ -37,7 +37,11 @@ pub type ChangingMap<Old: Key + Copy + Owned, New: Key + Copy + Owned, V: Owned>
   }
 
   // Only a ruling overrides the caller's function.
-  claim every pub method { identical(@scheme.new_key_for, old @scheme.new_key_for) }
+  claim @stage is :ended or @scheme.new_key_for is not none
+  claim every pub method {
+    @stage is :ended or identical(@scheme.new_key_for, old @scheme.new_key_for)
+  }
+
   claim every pub method except [assign_key] {
     every old_key, new_key in @scheme.assigned { (old @scheme.assigned).get(old_key) == new_key }
   }
@@ -113,7 +117,8 @@ pub fn ChangingMap.new(
   take new_key_for: fn(Old, V) -> New,
 ) -> ChangingMap<Old, New, V> {
   claim result.stage is :changing and result.size() == (old map).size
-  claim identical(result.scheme.new_key_for, old new_key_for) and result.scheme.assigned.is_empty()
+  claim identical(result.scheme.new_key_for, some(old new_key_for))
+    and result.scheme.assigned.is_empty()
   claim every old_key: Old {
     identical(result.peek(old_key), (old map).get(old_key))
       and result.is_unconverted(old_key) == (old map).has(old_key)
@@ -543,9 +548,7 @@ pub fn ChangingMap.finish(edit self) -> Map<New, V> fails Unfinished {
   if progress.collisions > 0 { fail :collisions(progress.collisions) }
   if progress.unconverted > 0 { fail :unconverted(progress.unconverted) }
 
-  @stage = :ended
-  @scheme.assigned = Map()
-  @entries.take_converted()
+  @end().into_converted()
 }
 
 // Gives up the change for good, and moves at most `limit` entries back. Call it until it returns
@@ -573,9 +576,14 @@ pub fn ChangingMap.abandon(edit self, limit: Size) -> Map<Old, V>? {
 
   if remaining > limit { return none }
 
+  @end().into_unconverted()
+}
+
+// Hands over the entries and keeps nothing, since a caller may hold on to a change that has ended.
+fn ChangingMap.end(edit self) -> Entries<Old, New, V> {
   @stage = :ended
-  @scheme.assigned = Map()
-  @entries.take_unconverted()
+  @scheme = Scheme { new_key_for: none }
+  replace(edit @entries, Entries.new(Map()))
 }
 
 // Returns the key that an entry collided on, if it's waiting for a ruling.
