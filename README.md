@@ -74,7 +74,7 @@ These are one machine's times from test/large.stet, with Text keys that change t
 ## What's proved
 - No entry is ever in two places. Converting, a refused call and each batch of abandoning leave every value as it was, and a write or a removal leaves every other entry's value and new key alone.
 - Until the change is abandoned, a converted entry's new key is the one that your function gives for its current value, or the one that you assigned. An assigned key lasts until its entry is removed or you assign it another.
-- What's written through either key is then read through the old key, and through the new one unless that's in a collision or the change is abandoned. That holds even if an update's closure fails after it has written.
+- What's written through either key is then read through the old key, and through the new one unless that's in a collision or the change is abandoned. An update is applied once, to the entry's current value. Both hold even if its closure fails after it has written.
 - A miss by new key is called definite exactly when no entry is unconverted and none has that key, unless the change is abandoned.
 - A key that two entries have landed on finds neither, and converting never ends a collision. `keep_only` hands back every entry that it removes, and `assign_key` removes none.
 - Until the change is abandoned, `collisions` lists as many as you ask for, or all that there are, each once and with exactly the entries that are in it. `progress` counts each entry as what it is, and counts the collisions.
@@ -84,7 +84,7 @@ These are one machine's times from test/large.stet, with Text keys that change t
 - No lookup, write, ruling or batch panics, unless your own function or closure does, or the change has ended.
 
 ### Where the proofs stop
-They're checked for Text old keys, Int new keys and Int values, with any table as the key function (proved.stet). For `update` and `update_by_new`, they use a closure that assigns a value, and one that assigns it and then fails. They count the entries that a call moves, and say nothing of the time or memory that it takes.
+They're checked for Text old keys, Int new keys and Int values, with any table as the key function (proved.stet). For `update` and `update_by_new`, they use closures that assign a value or add to it, and may then fail with a type of their own. They count the entries that a call moves, and say nothing of the time or memory that it takes.
 
 `stet prove` also proves the package as the demo and test/large.stet use it. If one of those doesn't call a method, it lists that method's proof steps as "not proved, since this program doesn't build their code". That's only about that program, since proved.stet calls every method.
 

@@ -72,6 +72,31 @@ pub fn failed_update_by_new_is_seen_through_both(edit map: Numbered, number: Int
   })
 }
 
+// Assigning twice looks the same as assigning once, but adding doesn't. The sum wraps so that these
+// hold for every value.
+pub fn update_adds_once(edit map: Numbered, name: Text, amount: Int, then_fails: Bool) {
+  require map.stage is not :ended
+  claim if (old map).peek(name) is some(value) { is_seen_through_both(map, name, value +% amount) }
+
+  _ = map.update(name, (edit stored) => add(edit stored, amount, then_fails))
+}
+
+pub fn update_by_new_adds_once(edit map: Numbered, number: Int, amount: Int, then_fails: Bool) {
+  require map.stage is not :ended
+  claim every name: Text {
+    if (old map).holds(name, number) and (old map).peek(name) is some(value) {
+      is_seen_through_both(map, name, value +% amount)
+    }
+  }
+
+  _ = map.update_by_new(number, (edit stored) => add(edit stored, amount, then_fails))
+}
+
+fn add(edit stored: Int, amount: Int, then_fails: Bool) fails Interrupted {
+  stored = stored +% amount
+  if then_fails { fail Interrupted {} }
+}
+
 // The map never picks a winner: whatever converts, two entries that have landed on one key stay
 // there, and that key finds neither.
 pub fn converting_ends_no_collision(edit map: Numbered, limit: Size, name: Text) {
