@@ -80,7 +80,7 @@ These are one machine's times from test/large.stet, with Text keys that change t
 - Until the change is abandoned, `collisions` lists as many as you ask for, or all that there are, each once and with exactly the entries that are in it. `progress` counts each entry as what it is, and counts the collisions.
 - `finish` succeeds exactly when nothing is unconverted or in a collision, and the change isn't abandoned. Its `Map` has every entry under its new key, and nothing else. `abandon`'s has every entry under its old key, and nothing else.
 - Each refusal gives the right reason, and `finish`'s gives the right number.
-- `convert` and `abandon` move exactly as many entries as they're asked to, or all that remain, except that `convert` does nothing once the change is abandoned. No other call converts more than one, and none moves an entry back until you abandon.
+- `convert` and `abandon` move exactly as many entries as they're asked to, or all that remain, except that `convert` does nothing once the change is abandoned. No other call converts more than one, and none moves an entry back until you abandon. After that, no call adds to what has to move back.
 - No lookup, write, ruling or batch panics, unless your own function or closure does, or the change has ended.
 
 ### Where the proofs stop

@@ -36,6 +36,14 @@ pub type ChangingMap<Old: Key + Copy + Owned, New: Key + Copy + Owned, V: Owned>
     }
   }
 
+  // Once the change is abandoned, no call adds to the entries that have yet to move back.
+  claim every pub method {
+    if old @stage is :abandoning {
+      @entries.size() - @entries.unconverted.size
+        <= (old @entries).size() - old @entries.unconverted.size
+    }
+  }
+
   // Only a ruling overrides the caller's function.
   claim @stage is :ended or @scheme.new_key_for is not none
   claim every pub method {
