@@ -5,6 +5,7 @@
 - **What if a write changes what the function gives?** Here the entry moves to its new key, and may collide there. Otherwise an entry's key would depend on when it happened to convert.
 - **Is a hit by new key final?** Not while entries remain unconverted, since one of them may yet land on that key. The hit is given anyway, because the spec only holds back misses.
 - **What is a ruling?** The spec doesn't say. Here it either keeps one entry and hands the others back, or gives one entry a different new key.
+- **Should `update_by_new` keep its closure's failure apart from its own?** Here both pass through as they are, so a closure that fails with `NoAnswer` looks like a refusal, though it may have written (README.md, Calls). Wrapping the closure's failure would end that, and change every caller's `catch`.
 - **How long is a long pause?** The spec gives no number. Here a call may take about as long as a plain Map's growth does, which is in proportion to the map's size (README.md, Pauses). A fixed limit would need tables that grow in steps.
 
 ## Rules that must always hold
@@ -21,6 +22,6 @@
 - If both collisions and unconverted entries remain, `finish` reports the collisions.
 - `assign_key` refuses a key that an entry has already landed on. An unconverted entry may still land there later, which is a new collision.
 - An assigned key is forgotten when its entry is removed.
-- If an update's closure fails partway, what it wrote stays, and the entry moves to the key that this calls for.
-- While a change is being abandoned, nothing converts, no collisions are listed, rulings fail with `:not_in_collision` and `new_key_of` is none. `progress` counts the entries that have yet to move back as converted or set aside.
-- `abandon(0)` gives up the change without moving anything.
+- If an update's closure fails partway, the entry moves to the key that its value then calls for.
+- While a change is being abandoned, nothing converts, no collisions are listed, rulings fail with `:not_in_collision` and `new_key_of` is none. `progress` counts the entries that have yet to move back as converted or set aside, and counts the collisions among them.
+- `abandon(0)` gives up the change without moving anything. If there's nothing to move back, it returns the Map at once, so its result mustn't be discarded.

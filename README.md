@@ -55,6 +55,8 @@ demo/main.stet is a longer example, which merges two entries and handles each ki
 
 **A write** asks your function again, so it can move an entry to another new key. A collision also ends when writes or removals leave just one entry in it. Entries are only added by old key, so that abandoning can't lose one.
 
+**If an update's closure fails,** what it wrote stays, and its failure passes through. So if it looks up a new key in another `ChangingMap`, call `old_key_of` and then `update`. With `update_by_new`, you couldn't tell the closure's failure from a refusal, and trying again would write twice.
+
 **Once the change has ended,** use the `Map` that it returned. The `ChangingMap` then holds no memory, not even your function's arguments, and any call on it panics.
 
 ## Pauses

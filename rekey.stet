@@ -313,7 +313,9 @@ pub fn ChangingMap.update<Old, New, V, E>(
   true
 }
 
-// Updates the entry that `get_by_new` finds. False is a definite miss.
+// Updates the entry that `get_by_new` finds. False is a definite miss. If `change` can fail with
+// NoAnswer too, that looks like a refusal though it may have written, so use `old_key_of` and then
+// `update`.
 pub fn ChangingMap.update_by_new<Old, New, V, E>(
   edit self,
   new_key: New,

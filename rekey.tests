@@ -90,6 +90,18 @@ test "an update that fails partway still leaves the entry under the right key" {
   expect map.get_by_new(1) is none and map.old_key_of(2) == "ann"
 }
 
+test "a closure's own NoAnswer passes through, after what it has written" {
+  var map = accounts([("ann", 1)])
+  map.convert(1)
+  other_map = accounts([("bo", 2)])
+  expect map.update_by_new(1, (edit account) => {
+    account.balance += 5
+    _ = other_map.get_by_new(2)
+  }) fails :not_yet_known
+
+  expect map.get_by_new(1)?.balance == 5
+}
+
 unique type Session { number: Int }
 
 fn session_number(_name: Str, session: Session) -> Int { session.number }
@@ -267,6 +279,21 @@ test "while entries move back, old keys work and nothing converts" {
   expect map.abandon(2) is none
   by_name = try map.abandon(1)
   expect by_name.size == 5 and by_name["ann"].balance == 5
+}
+
+test "while entries move back, progress counts the collisions that they've yet to leave" {
+  var map = three_who_collide()
+  expect map.abandon(0) is none
+  expect map.progress() == Progress { unconverted: 0, converted: 1, set_aside: 3, collisions: 1 }
+
+  // One entry at most is left to move back, and it takes two to collide.
+  expect map.abandon(3) is none
+  expect map.progress() == Progress { unconverted: 3, converted: 1, set_aside: 0, collisions: 0 }
+}
+
+test "abandoning before anything has converted returns the Map at once" {
+  var map = accounts([("ann", 1)])
+  expect map.abandon(0)?.size == 1 and map.stage is :ended
 }
 
 test "each refusal explains itself" {
