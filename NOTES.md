@@ -3,8 +3,10 @@
 ## Open questions about the spec
 - **Can an entry be added by its new key alone?** Here it can't. It would have no old key, so abandoning the change would lose it. An entry is added by its old key, and answers to its new one at once.
 - **What if a write changes what the function gives?** Here the entry moves to its new key, and may collide there. Otherwise an entry's key would depend on when it happened to convert.
-- **Is a hit by new key final?** Not while entries remain unconverted, since one of them may yet land on that key. The hit is given anyway, because the spec only holds back misses.
+- **Is a hit by new key final?** Not while entries remain unconverted, since one of them may yet land on that key. The hit is given anyway, because the spec only holds back misses. So a write or a removal by new key goes to whichever entry converted first, and after a removal the other takes the key with no ruling. Refusing until every entry is converted would rule that out, but new keys couldn't be written through until then.
 - **What is a ruling?** The spec doesn't say. Here it either keeps one entry and hands the others back, or gives one entry a different new key.
+- **Should an assigned key give way to a later write?** Here it doesn't. If Bo is assigned 9 and his number is then changed to 10, he stays under 9, and 10 is a definite miss. Only removing him and putting him back undoes it. The key isn't written to his value either, so abandoning forgets it.
+- **Should the entries be listable during the change?** Here they aren't, so a program can't save or export them all until it ends, unless it keeps its own list of old keys.
 - **Should `update_by_new` keep its closure's failure apart from its own?** Here both pass through as they are, so a closure that fails with `NoAnswer` looks like a refusal, though it may have written (README.md, Calls). Wrapping the closure's failure would end that, and change every caller's `catch`.
 - **How long is a long pause?** The spec gives no number. Here a call may take about as long as a plain Map's growth does, which is in proportion to the map's size (README.md, Pauses). A fixed limit would need tables that grow in steps.
 

@@ -39,7 +39,7 @@ demo/main.stet is a longer example, which merges two entries and handles each ki
 ## Calls
 | Call | What it does |
 |-|-|
-| `new(map, new_key_for)` | Begins the change. `new_key_for(old_key, value)` is a named function, and may hold arguments, as in `look_up(_, _, table)`. |
+| `new(map, new_key_for)` | Begins the change. If the map is in a field, pass `replace(edit @field, Map())`, or it's all copied. `new_key_for(old_key, value)` is a named function, and may hold arguments, as in `look_up(_, _, table)`. |
 | `convert(limit)`, `touch(old)` | Convert a batch, or one entry. |
 | `progress()`, `size()`, `stage` | Count the entries that are unconverted, converted and set aside, and say whether the change is `:changing`, `:abandoning` or `:ended`. |
 | `get(old)`, `put(old, value)`, `update(old, change)`, `remove(old)` | Use an entry by its old key, which always works. The first three convert it. |
@@ -81,12 +81,14 @@ These are one machine's times from test/large.stet, with Text keys that change t
 - A key that two entries have landed on finds neither, and converting never ends a collision. `keep_only` hands back every entry that it removes, and `assign_key` removes none.
 - Until the change is abandoned, `collisions` lists as many as you ask for, or all that there are, each once and with exactly the entries that are in it. `progress` counts each entry as what it is, and counts the collisions.
 - `finish` succeeds exactly when nothing is unconverted or in a collision, and the change isn't abandoned. Its `Map` has every entry under its new key, and nothing else. `abandon`'s has every entry under its old key, and nothing else.
-- Each refusal gives the right reason, and `finish`'s gives the right number.
+- Each refusal gives the right reason, and `finish`'s gives the right number. A closure's own failure isn't a refusal, even if it's a `NoAnswer`.
 - `convert` and `abandon` move exactly as many entries as they're asked to, or all that remain, except that `convert` does nothing once the change is abandoned. No other call converts more than one, and none moves an entry back until you abandon. After that, no call adds to what has to move back.
 - No lookup, write, ruling or batch panics, unless your own function or closure does, or the change has ended.
 
 ### Where the proofs stop
 They're checked for Text old keys, Int new keys and Int values, with any table as the key function (proved.stet). For `update` and `update_by_new`, they use closures that assign a value or add to it, and may then fail with a type of their own. They count the entries that a call moves, and say nothing of the time or memory that it takes.
+
+Your own program doesn't inherit them. If it says `must not panic`, its release is rejected at calls such as `put` and `convert`. Use `must only panic explicitly`, and put `claim never panics` on the functions that make those calls.
 
 `stet prove` also proves the package as the demo and test/large.stet use it. If one of those doesn't call a method, it lists that method's proof steps as "not proved, since this program doesn't build their code". That's only about that program, since proved.stet calls every method.
 
