@@ -1,14 +1,10 @@
 # Notes
 
 ## Open questions about the spec
-- **Can an entry be added by its new key alone?** Here it can't. It would have no old key, so abandoning the change would lose it. An entry is added by its old key, and answers to its new one at once.
-- **What if a write changes what the function gives?** Here the entry moves to its new key, and may collide there. Otherwise an entry's key would depend on when it happened to convert.
-- **Is a hit by new key final?** Not while entries remain unconverted, since one of them may yet land on that key. The hit is given anyway, because the spec only holds back misses. So a write or a removal by new key goes to whichever entry converted first, and after a removal the other takes the key with no ruling. Refusing until every entry is converted would rule that out, but new keys couldn't be written through until then.
-- **What is a ruling?** The spec doesn't say. Here it either keeps one entry and hands the others back, or gives one entry a different new key.
+- **May `assign_key` pause when the table of assigned keys grows?** It always has: 0.2 s at worst, with 2.5 million keys assigned. README.md's list of pauses didn't name that table when rule 8 was settled on today's behavior, and now does. Ruling it out would need a table that grows in steps.
 - **Should an assigned key give way to a later write?** Here it doesn't. If Bo is assigned 9 and his number is then changed to 10, he stays under 9, and 10 is a definite miss. Only removing him and putting him back undoes it. The key isn't written to his value either, so abandoning forgets it.
 - **Should the entries be listable during the change?** Here they aren't, so a program can't save or export them all until it ends, unless it keeps its own list of old keys.
 - **Should `update_by_new` keep its closure's failure apart from its own?** Here both pass through as they are, so a closure that fails with `NoAnswer` looks like a refusal, though it may have written (README.md, Calls). Wrapping the closure's failure would end that, and change every caller's `catch`.
-- **How long is a long pause?** The spec gives no number. Here a call may take about as long as a plain Map's growth does, which is in proportion to the map's size (README.md, Pauses). A fixed limit would need tables that grow in steps.
 
 ## Rules that must always hold
 1. Every entry exists exactly once. Nothing that the map does by itself loses, doubles or alters one.
@@ -18,6 +14,11 @@
 5. The change can't be completed while a collision is unresolved, or an entry is unconverted.
 6. Abandoning gives me back every entry under its old key, with all that I wrote.
 7. No call makes me wait for the whole map to convert, or to convert back.
+8. A pause is in proportion to the map's size only in the places that README.md lists.
+9. An entry is added only by its old key.
+10. A write moves the entry to the key that its value calls for.
+11. A hit by new key is given while entries remain unconverted, for writes and removals too.
+12. A ruling keeps one entry, or gives one a different key.
 
 ## Other rules
 - The order of entries isn't kept. Nor is it promised which entries a batch takes, or in what order collisions are listed.

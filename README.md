@@ -51,7 +51,9 @@ demo/main.stet is a longer example, which merges two entries and handles each ki
 | `finish()` | Drops the old keys, and returns a `Map` by new key. It fails while any collision or unconverted entry remains. |
 | `abandon(limit)` | Gives up for good, and moves a batch back. Call it until it returns a `Map` by old key. Old keys work meanwhile. |
 
-**A miss by new key** is `none` (or `false`) only when it's definite. Otherwise the call fails, with `:not_yet_known` while entries remain unconverted, `:collision` if several have landed on that key, or `:abandoned`. A key that finds an entry now may still collide later, when another entry converts.
+**A miss by new key** is `none` (or `false`) only when it's definite. Otherwise the call fails, with `:not_yet_known` while entries remain unconverted, `:collision` if several have landed on that key, or `:abandoned`.
+
+**A hit by new key** is given while entries remain unconverted, for writes and removals too, though one of those may yet land on the same key. If you must be sure of having the only such entry, wait until none is unconverted.
 
 **A write** asks your function again, so it can move an entry to another new key. A collision also ends when writes or removals leave just one entry in it. Entries are only added by old key, so that abandoning can't lose one.
 
@@ -60,7 +62,7 @@ demo/main.stet is a longer example, which merges two entries and handles each ki
 **Once the change has ended,** use the `Map` that it returned. The `ChangingMap` then holds no memory, not even your function's arguments, and any call on it panics.
 
 ## Pauses
-No call converts more entries than you ask it to. A few still take time in proportion to the map's size, as a plain `Map` does when it grows: the one that sets up the new tables when a few entries have reached them, one that makes a table grow because entries were added or set aside, and the one that ends the change, which frees the keys and tables that are no longer needed, and whatever your function holds. Listing a collision, or `keep_only`, takes time in proportion to that collision's size.
+No call converts more entries than you ask it to. Only these take time in proportion to the map's size, as a plain `Map` does when it grows: the one that sets up the new tables when a few entries have reached them, one that makes a table grow because entries were added, set aside or assigned keys, and the one that ends the change, which frees the keys and tables that are no longer needed, and whatever your function holds. Listing a collision, or `keep_only`, takes time in proportion to that collision's size.
 
 These are one machine's times from test/large.stet, with Text keys that change to Ints.
 
