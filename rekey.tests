@@ -102,6 +102,32 @@ test "a closure's own NoAnswer passes through, after what it has written" {
   expect map.get_by_new(1)?.balance == 5
 }
 
+// Takes 5 from number 7, and then looks for the payee, who is number 8 in another change.
+fn pay(edit payers: Accounts, payees: Accounts) {
+  _ = payers.update_by_new(7, (edit account) => {
+    account.balance -= 5
+    _ = payees.get_by_new(8)
+  })
+}
+
+fn ann_with_50() -> Accounts {
+  Accounts.new(Map.of_pairs([("ann", Account { number: 7, balance: 50 })]), number_of)
+}
+
+test "a payment that's tried again after a refusal is taken once" {
+  var payers = ann_with_50(), payees = accounts([("bo", 8)])
+  payers.convert(each(0, 1))
+  pay(edit payers, payees) catch failure {
+    if failure is NoAnswer(_) {
+      payers.convert(1)
+      payees.convert(1)
+      pay(edit payers, payees)
+    }
+  }
+
+  expect payers.peek("ann")?.balance == 45
+}
+
 unique type Session { number: Int }
 
 fn session_number(_name: Str, session: Session) -> Int { session.number }
