@@ -4,7 +4,7 @@
 // The claims that no call panics are here because `must only panic explicitly` in rekey.stet would
 // stop an importer's release, which doesn't prove the claims that rule the panics out.
 
-import ./rekey { ChangingMap }
+import ./rekey { ChangingMap, NoAnswer }
 
 pub type Numbered = ChangingMap<Text, Int, Int>
 
@@ -69,6 +69,22 @@ pub fn failed_update_by_new_is_seen_through_both(edit map: Numbered, number: Int
   _ = map.update_by_new(number, (edit stored) => {
     stored = value
     fail Interrupted {}
+  })
+}
+
+// It's safe to try again after a refusal, even if the closure would have failed in the same words.
+pub fn refused_update_by_new_writes_nothing(
+  edit map: Numbered,
+  number: Int,
+  value: Int,
+  why: NoAnswer,
+) {
+  require map.stage is not :ended
+  claim if fails NoAnswer(_) { identical(map, old map) }
+
+  _ = map.update_by_new(number, (edit stored) => {
+    stored = value
+    fail why
   })
 }
 

@@ -14,8 +14,8 @@ type Step =
   | put(Name, Account)
   | update(Name, Account)
   | update_by_new(Number, Account)
-  | failing_update(Name, Account)
-  | failing_update_by_new(Number, Account)
+  | failing_update(Name, Account, Cause)
+  | failing_update_by_new(Number, Account, Cause)
   | remove(Name)
   | remove_by_new(Number)
   | convert(Limit)
@@ -28,9 +28,46 @@ fn number_of(_name: Name, account: Account) -> Int { account.number }
 
 data Interrupted {}
 
-fn write_and_fail(edit value: Account, account: Account) fails Interrupted {
+// A closure may fail with a type of its own, or with one that it got from another change.
+type Cause = interrupted | no_answer(NoAnswer)
+
+fn write_and_fail(edit value: Account, account: Account, cause: Cause) {
   value = account
-  fail Interrupted {}
+  match cause {
+    :interrupted => fail Interrupted {}
+    :no_answer(why) => fail why
+  }
+}
+
+// How a failing update ended, as far as its caller can tell.
+type Ending = missing | refused(NoAnswer) | failed(Cause)
+
+fn failing_update(edit map: Accounts, name: Name, account: Account, cause: Cause) -> Ending {
+  found = map.update(name, (edit value) => write_and_fail(edit value, account, cause)) catch e {
+    return match e {
+      Interrupted(_) => :failed(:interrupted)
+      NoAnswer(why) => :failed(:no_answer(why))
+    }
+  }
+
+  expect not found
+  :missing
+}
+
+fn write_by_new_and_fail(edit map: Accounts, key: Int, account: Account, cause: Cause) -> Bool {
+  map.update_by_new(key, (edit value) => write_and_fail(edit value, account, cause))
+}
+
+fn failing_update_by_new(edit map: Accounts, key: Int, account: Account, cause: Cause) -> Ending {
+  found = write_by_new_and_fail(edit map, key, account, cause) catch e {
+    return match e {
+      Interrupted(_) => :failed(:interrupted)
+      NoAnswer(why) => :refused(why)
+    }
+  }
+
+  expect not found
+  :missing
 }
 
 // The model stores no index and no collisions. It searches its rows for each answer.
@@ -117,21 +154,22 @@ fn take_step(edit map: Accounts, edit model: Model, step: Step) {
         expect refusal(() => _ = map.update_by_new(number, (edit value) => value = account)) == why
       }
     }
-    :failing_update(name, account) => if model.account(name) is none {
-      expect not map.update(name, (edit value) => write_and_fail(edit value, account))
-    } else {
-      expect map.update(
-        name,
-        (edit value) => write_and_fail(edit value, account),
-      ) fails Interrupted {}
-      model.put(name, account)
+    :failing_update(name, account, cause) => {
+      exists = model.account(name) is not none
+      ending = failing_update(edit map, name, account, cause)
+      expect ending == if exists { :failed(cause) } else { :missing }
+      if exists { model.put(name, account) }
     }
-    :failing_update_by_new(number, account) => if model.look_up(number) is :found(name) {
-      expect map.update_by_new(
-        number,
-        (edit value) => write_and_fail(edit value, account),
-      ) fails Interrupted {}
-      model.put(name, account)
+    :failing_update_by_new(number, account, cause) => {
+      ending = failing_update_by_new(edit map, number, account, cause)
+      match model.look_up(number) {
+        :found(name) => {
+          expect ending == :failed(cause)
+          model.put(name, account)
+        }
+        :missing => expect ending is :missing
+        :refused(why) => expect ending == :refused(why)
+      }
     }
     :remove(name) => {
       expect map.remove(name) == model.account(name)
