@@ -4,7 +4,6 @@
 - **May `assign_key` pause when the table of assigned keys grows?** It always has: 0.2 s at worst, with 2.5 million keys assigned. README.md's list of pauses didn't name that table when rule 8 was settled on today's behavior, and now does. Ruling it out would need a table that grows in steps.
 - **Should an assigned key give way to a later write?** Here it doesn't. If Bo is assigned 9 and his number is then changed to 10, he stays under 9, and 10 is a definite miss. Only removing him and putting him back undoes it. The key isn't written to his value either, so abandoning forgets it.
 - **Should the entries be listable during the change?** Here they aren't, so a program can't save or export them all until it ends, unless it keeps its own list of old keys.
-- **Should `update_by_new` keep its closure's failure apart from its own?** Here both pass through as they are, so a closure that fails with `NoAnswer` looks like a refusal, though it may have written (README.md, Calls). Wrapping the closure's failure would end that, and change every caller's `catch`.
 
 ## Rules that must always hold
 1. Every entry exists exactly once. Nothing that the map does by itself loses, doubles or alters one.
@@ -19,6 +18,7 @@
 10. A write moves the entry to the key that its value calls for.
 11. A hit by new key is given while entries remain unconverted, for writes and removals too.
 12. A ruling keeps one entry, or gives one a different key.
+13. When an update by new key tells me that it was refused, nothing was written. I can tell a refusal from my closure's own failure, whatever its type, and I get that failure whole.
 
 ## Other rules
 - The order of entries isn't kept. Nor is it promised which entries a batch takes, or in what order collisions are listed.

@@ -57,7 +57,16 @@ demo/main.stet is a longer example, which merges two entries and handles each ki
 
 **A write** asks your function again, so it can move an entry to another new key. A collision also ends when writes or removals leave just one entry in it. Entries are only added by old key, so that abandoning can't lose one.
 
-**If an update's closure fails,** what it wrote stays, and its failure passes through. So if it looks up a new key in another `ChangingMap`, call `old_key_of` and then `update`. With `update_by_new`, you couldn't tell the closure's failure from a refusal, and trying again would write twice.
+**If an update's closure fails,** what it wrote stays. `update` passes the failure on as it is. `update_by_new` can also refuse, so it keeps the two apart:
+
+| `update_by_new` fails with | What happened |
+|-|-|
+| A `NoAnswer` | It refused. The closure didn't run and nothing changed, so it's safe to try again. |
+| `ClosureFailure.no_answer(why)` | The closure failed with the `NoAnswer` `why`, say from another `ChangingMap`. |
+| `ClosureFailure.nested(inner)` | The closure failed with the `ClosureFailure` `inner`, say from another `update_by_new`. |
+| Anything else | The closure failed with that. |
+
+If a function of yours hands its own closure parameter on to `update_by_new`, declare that parameter with `fails NoAnswer | ClosureFailure | E` too. With just `fails E`, your function can still tell a refusal from an `E`, but its callers can't.
 
 **Once the change has ended,** use the `Map` that it returned. The `ChangingMap` then holds no memory, not even your function's arguments, and any call on it panics.
 
@@ -83,12 +92,13 @@ These are one machine's times from test/large.stet, with Text keys that change t
 - A key that two entries have landed on finds neither, and converting never ends a collision. `keep_only` hands back every entry that it removes, and `assign_key` removes none.
 - Until the change is abandoned, `collisions` lists as many as you ask for, or all that there are, each once and with exactly the entries that are in it. `progress` counts each entry as what it is, and counts the collisions.
 - `finish` succeeds exactly when nothing is unconverted or in a collision, and the change isn't abandoned. Its `Map` has every entry under its new key, and nothing else. `abandon`'s has every entry under its old key, and nothing else.
-- Each refusal gives the right reason, and `finish`'s gives the right number. A closure's own failure isn't a refusal, even if it's a `NoAnswer`.
+- Each refusal gives the right reason, and `finish`'s gives the right number.
+- When `update_by_new` fails with a `NoAnswer`, nothing has changed. If its closure fails with a `NoAnswer`, that same one comes back in a `ClosureFailure`.
 - `convert` and `abandon` move exactly as many entries as they're asked to, or all that remain, except that `convert` does nothing once the change is abandoned. No other call converts more than one, and none moves an entry back until you abandon. After that, no call adds to what has to move back.
 - No lookup, write, ruling or batch panics, unless your own function or closure does, or the change has ended.
 
 ### Where the proofs stop
-They're checked for Text old keys, Int new keys and Int values, with any table as the key function (proved.stet). For `update` and `update_by_new`, they use closures that assign a value or add to it, and may then fail with a type of their own. They count the entries that a call moves, and say nothing of the time or memory that it takes.
+They're checked for Text old keys, Int new keys and Int values, with any table as the key function (proved.stet). For `update` and `update_by_new`, they use closures that assign a value or add to it, and may then fail with a type of their own. For `update_by_new`, one also assigns and then fails with any `NoAnswer`. They count the entries that a call moves, and say nothing of the time or memory that it takes.
 
 Your own program doesn't inherit them. If it says `must not panic`, its release is rejected at calls such as `put` and `convert`. Use `must only panic explicitly`, and put `claim never panics` on the functions that make those calls.
 
@@ -98,6 +108,7 @@ Your own program doesn't inherit them. If it says `must not panic`, its release 
 - **Pauses,** with Int keys and values. On 100,000 entries, test/work.sh checks that each kind of call, given a small batch or a small collision to list, takes no more work than converting about 30 entries, and that setting up the new tables takes under 2% of the work of converting them all. tests/memory.tests checks that `new` asks for no memory beyond the new tables' room, and that converting without collisions, `finish` and `abandon` ask for none. So no table is copied, rebuilt or grown there.
 - **That a change holds no memory once it has ended** (tests/memory.tests).
 - **Other types of key and value,** including values that can't be copied. tests/model.tests compares generated calls with a plain list.
+- **That a closure's own `ClosureFailure` comes back whole,** as when one `update_by_new` is inside another.
 - **The messages** that progress and refusals print.
 
 The times above are only measured. test/large.stet checks that a million entries come through, and doesn't check its times. That a change isn't used after it has ended is checked on every call.

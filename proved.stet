@@ -4,7 +4,7 @@
 // The claims that no call panics are here because `must only panic explicitly` in rekey.stet would
 // stop an importer's release, which doesn't prove the claims that rule the panics out.
 
-import ./rekey { ChangingMap, NoAnswer }
+import ./rekey { ChangingMap, ClosureFailure, NoAnswer }
 
 pub type Numbered = ChangingMap<Text, Int, Int>
 
@@ -81,6 +81,11 @@ pub fn refused_update_by_new_writes_nothing(
 ) {
   require map.stage is not :ended
   claim if fails NoAnswer(_) { identical(map, old map) }
+  claim every name: Text {
+    if (old map).holds(name, number) {
+      fails ClosureFailure.no_answer(why) and is_seen_through_both(map, name, value)
+    }
+  }
 
   _ = map.update_by_new(number, (edit stored) => {
     stored = value

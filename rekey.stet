@@ -90,6 +90,22 @@ NoAnswer is Shown {
   }
 }
 
+// Holds a failure of `update_by_new`'s closure that would otherwise look like the call's own. It's
+// `:nested` if the closure failed with one of these, as it may if it calls `update_by_new` too.
+//
+// Other failures need no wrapper. One that was generic in them would stop such a closure from
+// compiling, since Stet can't mix two versions of one generic failure.
+pub type ClosureFailure = no_answer(NoAnswer) | nested(ClosureFailure)
+
+ClosureFailure is Shown {
+  fn text(self) -> Text {
+    match self {
+      :no_answer(why) => "an update stopped partway: {why}"
+      :nested(inner) => inner.text()
+    }
+  }
+}
+
 // Two or more entries that have landed on one new key.
 pub data Collision<Old, New> { new_key: New, old_keys: List<Old> }
 
@@ -313,14 +329,14 @@ pub fn ChangingMap.update<Old, New, V, E>(
   true
 }
 
-// Updates the entry that `get_by_new` finds. False is a definite miss. If `change` can fail with
-// NoAnswer too, that looks like a refusal though it may have written, so use `old_key_of` and then
-// `update`.
+// Updates the entry that `get_by_new` finds. False is a definite miss. A NoAnswer is a refusal:
+// `change` didn't run, and nothing changed. Any other failure is `change`'s, and what it wrote
+// stays.
 pub fn ChangingMap.update_by_new<Old, New, V, E>(
   edit self,
   new_key: New,
-  change: fn(edit V) fails E,
-) -> Bool fails NoAnswer | E {
+  change: fn(edit V) fails NoAnswer | ClosureFailure | E,
+) -> Bool fails NoAnswer | ClosureFailure | E {
   require @stage is not :ended
   claim (succeeds and not result) == (@stage is :changing and (old self).is_definite_miss(new_key))
   claim if succeeds and result {
@@ -335,9 +351,16 @@ pub fn ChangingMap.update_by_new<Old, New, V, E>(
   claim identical(self, old self) or any old_key: Old { (old self).holds(old_key, new_key) }
   claim (fails :collision) == (old self).is_contested(new_key)
   claim (fails :abandoned) == (@stage is :abandoning)
+  claim if fails NoAnswer(_) { identical(self, old self) }
 
   old_key = copy @old_key_of(new_key) else return false
-  @update(old_key, change)
+  @update(old_key, change) catch failure {
+    match failure {
+      NoAnswer(why) => fail ClosureFailure.no_answer(why)
+      ClosureFailure(inner) => fail ClosureFailure.nested(inner)
+      else => fail failure
+    }
+  }
 }
 
 // Removes an entry and returns its value. If that leaves just one entry in a collision, the

@@ -90,18 +90,6 @@ test "an update that fails partway still leaves the entry under the right key" {
   expect map.get_by_new(1) is none and map.old_key_of(2) == "ann"
 }
 
-test "a closure's own NoAnswer passes through, after what it has written" {
-  var map = accounts([("ann", 1)])
-  map.convert(1)
-  other_map = accounts([("bo", 2)])
-  expect map.update_by_new(1, (edit account) => {
-    account.balance += 5
-    _ = other_map.get_by_new(2)
-  }) fails :not_yet_known
-
-  expect map.get_by_new(1)?.balance == 5
-}
-
 // Takes 5 from number 7, and then looks for the payee, who is number 8 in another change.
 fn pay(edit payers: Accounts, payees: Accounts) {
   _ = payers.update_by_new(7, (edit account) => {
@@ -126,6 +114,49 @@ test "a payment that's tried again after a refusal is taken once" {
   }
 
   expect payers.peek("ann")?.balance == 45
+}
+
+test "a closure's own NoAnswer isn't a refusal, and what it wrote stays" {
+  var payers = ann_with_50(), payees = accounts([("bo", 8)])
+  expect pay(edit payers, payees) fails NoAnswer.not_yet_known
+  expect payers.peek("ann")?.balance == 50
+
+  payers.convert(1)
+  expect pay(edit payers, payees) fails ClosureFailure.no_answer(:not_yet_known)
+  expect payers.peek("ann")?.balance == 45
+}
+
+test "a collision that a closure meets elsewhere isn't taken for one here" {
+  var payers = ann_with_50(), payees = accounts([("bo", 8), ("bob", 8)])
+  payers.convert(1)
+  payees.convert(2)
+  expect pay(edit payers, payees) fails ClosureFailure.no_answer(:collision)
+  expect payers.old_key_of(7) == "ann" and payers.get_by_new(7)?.balance == 45
+}
+
+fn transfer(edit payers: Accounts, edit payees: Accounts, referees: Accounts) {
+  _ = payers.update_by_new(7, (edit payer) => {
+    payer.balance -= 5
+    _ = payees.update_by_new(8, (edit payee) => {
+      payee.balance += 5
+      _ = referees.get_by_new(9)
+    })
+  })
+}
+
+test "when one update by new key is inside another, the failure says which of them ran" {
+  var payers = ann_with_50(), payees = accounts([("bo", 8)])
+  referees = accounts([("cy", 9)])
+  expect transfer(edit payers, edit payees, referees) fails NoAnswer.not_yet_known
+  expect payers.peek("ann")?.balance == 50 and payees.peek("bo")?.balance == 0
+
+  payers.convert(1)
+  expect transfer(edit payers, edit payees, referees) fails :no_answer(:not_yet_known)
+  expect payers.peek("ann")?.balance == 45 and payees.peek("bo")?.balance == 0
+
+  payees.convert(1)
+  expect transfer(edit payers, edit payees, referees) fails :nested(:no_answer(:not_yet_known))
+  expect payers.peek("ann")?.balance == 40 and payees.peek("bo")?.balance == 5
 }
 
 unique type Session { number: Int }
@@ -329,6 +360,8 @@ test "each refusal explains itself" {
   expect "{NoAnswer.not_yet_known}".contains("still unconverted")
   expect "{NoAnswer.collision}".contains("waiting for a ruling")
   expect "{NoAnswer.abandoned}".contains("only old keys work")
+  expect "{ClosureFailure.nested(:no_answer(:abandoned))}"
+    == "an update stopped partway: {NoAnswer.abandoned}"
   expect "{BadRuling.not_in_collision}".contains("isn't waiting")
   expect "{BadRuling.key_taken}".contains("already has that key")
 }

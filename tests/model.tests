@@ -1,6 +1,6 @@
 // Runs generated calls on a ChangingMap and on a plain list, and compares all that they answer.
 
-import rekey { ChangingMap, NoAnswer, Progress, Unfinished }
+import rekey { ChangingMap, ClosureFailure, NoAnswer, Progress, Unfinished }
 
 // With so few keys, steps often name the same entry, and entries often collide.
 type Name = ann | bo | cy | di | ed
@@ -29,13 +29,14 @@ fn number_of(_name: Name, account: Account) -> Int { account.number }
 data Interrupted {}
 
 // A closure may fail with a type of its own, or with one that it got from another change.
-type Cause = interrupted | no_answer(NoAnswer)
+type Cause = interrupted | no_answer(NoAnswer) | inner_update(ClosureFailure)
 
 fn write_and_fail(edit value: Account, account: Account, cause: Cause) {
   value = account
   match cause {
     :interrupted => fail Interrupted {}
     :no_answer(why) => fail why
+    :inner_update(inner) => fail inner
   }
 }
 
@@ -47,6 +48,7 @@ fn failing_update(edit map: Accounts, name: Name, account: Account, cause: Cause
     return match e {
       Interrupted(_) => :failed(:interrupted)
       NoAnswer(why) => :failed(:no_answer(why))
+      ClosureFailure(inner) => :failed(:inner_update(inner))
     }
   }
 
@@ -54,14 +56,15 @@ fn failing_update(edit map: Accounts, name: Name, account: Account, cause: Cause
   :missing
 }
 
-fn write_by_new_and_fail(edit map: Accounts, key: Int, account: Account, cause: Cause) -> Bool {
-  map.update_by_new(key, (edit value) => write_and_fail(edit value, account, cause))
-}
-
 fn failing_update_by_new(edit map: Accounts, key: Int, account: Account, cause: Cause) -> Ending {
-  found = write_by_new_and_fail(edit map, key, account, cause) catch e {
+  found = map.update_by_new(
+    key,
+    (edit value) => write_and_fail(edit value, account, cause),
+  ) catch e {
     return match e {
       Interrupted(_) => :failed(:interrupted)
+      ClosureFailure.no_answer(why) => :failed(:no_answer(why))
+      ClosureFailure.nested(inner) => :failed(:inner_update(inner))
       NoAnswer(why) => :refused(why)
     }
   }
@@ -151,7 +154,8 @@ fn take_step(edit map: Accounts, edit model: Model, step: Step) {
       }
       :missing => expect not map.update_by_new(number, (edit value) => value = account)
       :refused(why) => {
-        expect refusal(() => _ = map.update_by_new(number, (edit value) => value = account)) == why
+        failure = refusal(() => _ = map.update_by_new(number, (edit value) => value = account))
+        expect failure is some(NoAnswer(given)) and given == why
       }
     }
     :failing_update(name, account, cause) => {
