@@ -229,6 +229,23 @@ test "an assigned key outlasts a write, but not a removal" {
   expect map.new_key_of("ann") == 7
 }
 
+fn bo_assigned_9() -> Accounts {
+  var map = accounts([("ann", 8), ("bo", 8)])
+  map.convert(2)
+  map.assign_key("bo", 9)
+  map
+}
+
+test "an assigned key gives way when a write changes the entry's number" {
+  var map = bo_assigned_9()
+  expect map.update("bo", (edit account) => account.balance += 5)
+  expect map.old_key_of(9) == "bo"
+
+  map.put("bo", Account { number: 10 })
+  expect map.old_key_of(10) == "bo" and map.get_by_new(9) is none
+  expect map.finish().keys().sorted() == [8, 10]
+}
+
 test "completion is refused until every entry is converted and every collision is resolved" {
   var map = accounts([("ann", 1), ("anne", 1), ("bo", 2)])
   expect map.finish() fails :unconverted(3)
