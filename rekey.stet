@@ -61,6 +61,11 @@ pub type ChangingMap<Old: Key + Copy + Owned, New: Key + Copy + Owned, V: Owned>
     }
   }
 
+  // An assigned key doesn't outlast its reason, whichever call does the writing.
+  claim every pub method {
+    if @stage is :changing { @follows_the_function(old self) }
+  }
+
 // A change has ended once it has handed its entries over as a plain Map. Using it after that is a
 // bug, and panics, since a read would miss entries that exist and a write would be lost.
 pub type Stage = changing | abandoning | ended
@@ -659,6 +664,12 @@ pub spec fn ChangingMap.is_unconverted(self, old_key: Old) -> Bool {
   @entries.get(old_key) is not none and @entries.new_key_of(old_key) is none
 }
 
+// What the caller's function gives for an entry's current value, whatever has been ruled.
+pub spec fn ChangingMap.own_key_of(self, old_key: Old) -> New? {
+  new_key_for = try @scheme.new_key_for
+  new_key_for(old_key, try @entries.get(old_key))
+}
+
 pub spec fn ChangingMap.has_landed_on(self, old_key: Old, new_key: New) -> Bool {
   @stage is :changing and @entries.new_key_of(old_key) == new_key
 }
@@ -703,6 +714,16 @@ pub spec fn ChangingMap.has_same_entries(self, before: ChangingMap<Old, New, V>)
     and every old_key: Old {
       identical(@entries.get(old_key), before.entries.get(old_key))
     }
+}
+
+// Each entry for which the function now gives a different key has moved to that key, and no ruling
+// is left to take it away again.
+pub spec fn ChangingMap.follows_the_function(self, before: ChangingMap<Old, New, V>) -> Bool {
+  every old_key: Old {
+    if @own_key_of(old_key) is some(own_key) and before.own_key_of(old_key) != own_key {
+      @has_landed_on(old_key, own_key) and not @scheme.assigned.has(old_key)
+    }
+  }
 }
 
 // No other entry has changed, and this one is converted unless the change has been abandoned.

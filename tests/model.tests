@@ -122,7 +122,11 @@ fn Model.touch(edit self, name: Name) {
 
 fn Model.put(edit self, name: Name, account: Account) {
   if @account(name) is none { @rows.push(Row { name, account }) }
-  if edit @rows.first_where(row => row.name == name) is some(row) { row.account = account }
+  if edit @rows.first_where(row => row.name == name) is some(row) {
+    if row.account.number != account.number { row.assigned = none }
+    row.account = account
+  }
+
   @touch(name)
 }
 
@@ -293,6 +297,14 @@ test "it completes exactly when the model would" (start: Map<Name, Account>, ste
 
   expect map.finish()
     == Map.of(model.rows, row => (model.new_key(row.name) else never, row.account))
+}
+
+// Steps that are drawn freely seldom write to an entry that has an assigned key, so this starts
+// with two of those.
+test "an assigned key lasts exactly as long as the model's" (steps: List<Step>) {
+  start = Map.of([Name.ann, Name.bo, Name.cy], name => (name, Account { number: 0, balance: 0 }))
+  rulings: List<Step> = [:convert(3), :assign_key(:ann, 1), :assign_key(:bo, 2)]
+  _ = after_steps(start, rulings + steps)
 }
 
 test "it can be abandoned at any point, and used meanwhile" (
