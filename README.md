@@ -47,7 +47,7 @@ demo/main.stet is a longer example, which merges two entries and handles each ki
 | `get_by_new(new)`, `update_by_new(new, change)`, `remove_by_new(new)`, `old_key_of(new)` | Use an entry by its new key. See below for a miss. |
 | `collisions(limit)`, `colliding_on(new)` | List what's waiting for a ruling. |
 | `keep_only(old)` | Rules for one entry, and removes and returns its rivals. |
-| `assign_key(old, new)` | Rules that an entry gets a different new key, which it keeps whatever is written to it. |
+| `assign_key(old, new)` | Rules that an entry gets a different new key. See below for how long that lasts. |
 | `finish()` | Drops the old keys, and returns a `Map` by new key. It fails while any collision or unconverted entry remains. |
 | `abandon(limit)` | Gives up for good, and moves a batch back. Call it until it returns a `Map` by old key. Old keys work meanwhile. |
 
@@ -56,6 +56,8 @@ demo/main.stet is a longer example, which merges two entries and handles each ki
 **A hit by new key** is given while entries remain unconverted, for writes and removals too, though one of those may yet land on the same key. If you must be sure of having the only such entry, wait until none is unconverted.
 
 **A write** asks your function again, so it can move an entry to another new key. A collision also ends when writes or removals leave just one entry in it. Entries are only added by old key, so that abandoning can't lose one.
+
+**An assigned key** lasts while your function gives that entry the same key as it did at the ruling. Any write that changes what the function gives ends the assignment for good, and the entry moves to the function's key, where it may collide. Other writes leave it alone. A later `assign_key` replaces it, and a removal or abandoning forgets it.
 
 **If an update's closure fails,** what it wrote stays. `update` passes the failure on as it is. `update_by_new` can also refuse, so it keeps the two apart:
 
@@ -86,7 +88,7 @@ These are one machine's times from test/large.stet, with Text keys that change t
 
 ## What's proved
 - No entry is ever in two places. Converting, a refused call and each batch of abandoning leave every value as it was, and a write or a removal leaves every other entry's value and new key alone.
-- Until the change is abandoned, a converted entry's new key is the one that your function gives for its current value, or the one that you assigned. An assigned key lasts until its entry is removed or you assign it another.
+- Until the change is abandoned, a converted entry's new key is the one that your function gives for its current value, or the one that you assigned. An assigned key lasts until a write changes what your function gives for its entry, the entry is removed or you assign it another. After such a write the entry has the function's key, and only a new ruling can assign it one again.
 - What's written through either key is then read through the old key, and through the new one unless that's in a collision or the change is abandoned. An update is applied once, to the entry's current value. Both hold even if its closure fails after it has written.
 - A miss by new key is called definite exactly when no entry is unconverted and none has that key, unless the change is abandoned.
 - A key that two entries have landed on finds neither, and converting never ends a collision. `keep_only` hands back every entry that it removes, and `assign_key` removes none.

@@ -6,7 +6,7 @@ pub module
 part proofs/rekey
 
 import ./entries { Entries }
-import ./scheme { Scheme }
+import ./scheme { Assignment, Scheme }
 
 pub type ChangingMap<Old: Key + Copy + Owned, New: Key + Copy + Owned, V: Owned> {
   scheme: Scheme<Old, New, V>,
@@ -22,6 +22,13 @@ pub type ChangingMap<Old: Key + Copy + Owned, New: Key + Copy + Owned, V: Owned>
 
   // An assigned key doesn't outlive its entry.
   claim every old_key, _ in @scheme.assigned { @entries.get(old_key) is not none }
+
+  // The function still gives what it did when each key was assigned.
+  claim every old_key: Old {
+    if @stage is :changing and @scheme.assigned.get(old_key) is some(assignment) {
+      @own_key_of(old_key) == assignment.own_key
+    }
+  }
 
   claim every pub method except [finish, abandon] { @stage == old @stage }
 
@@ -51,13 +58,18 @@ pub type ChangingMap<Old: Key + Copy + Owned, New: Key + Copy + Owned, V: Owned>
   }
 
   claim every pub method except [assign_key] {
-    every old_key, new_key in @scheme.assigned { (old @scheme.assigned).get(old_key) == new_key }
+    every old_key, assignment in @scheme.assigned {
+      (old @scheme.assigned).get(old_key) == assignment
+    }
   }
 
-  // A ruling stands for as long as its entry does, unless a later one replaces it.
+  // A ruling stands for as long as its entry does and the function gives the same key for it,
+  // unless a later one replaces it.
   claim every pub method except [assign_key] {
-    every old_key, new_key in old @scheme.assigned {
-      @entries.get(old_key) is none or @scheme.assigned.get(old_key) == new_key
+    every old_key, assignment in old @scheme.assigned {
+      @entries.get(old_key) is none
+        or (@stage is :changing and @own_key_of(old_key) != (old self).own_key_of(old_key))
+        or @scheme.assigned.get(old_key) == assignment
     }
   }
 
@@ -217,7 +229,7 @@ pub fn ChangingMap.touch(edit self, old_key: Old) {
         == (old self).progress().unconverted - Int((old self).is_unconverted(old_key))
   }
 
-  if @entries.unconverted.has(old_key) { refile(edit @entries, @scheme, @stage, old_key) }
+  if @entries.unconverted.has(old_key) { refile(edit @entries, edit @scheme, @stage, old_key) }
 }
 
 // Touches an entry, and returns a copy of its value. For a value that's large or can't be copied,
@@ -297,14 +309,14 @@ pub fn ChangingMap.put(edit self, take old_key: Old, take value: V) -> ignorable
 
   if edit @entries.get(old_key) is some(stored) {
     previous = replace(edit stored, value)
-    refile(edit @entries, @scheme, @stage, old_key)
+    refile(edit @entries, edit @scheme, @stage, old_key)
     return previous
   }
 
   if @stage is :abandoning {
     @entries.add_unconverted(old_key, value)
   } else {
-    new_key = @scheme.key_for(old_key, value)
+    new_key = @scheme.own_key(old_key, value)
     @entries.add(old_key, new_key, value)
   }
 
@@ -326,11 +338,11 @@ pub fn ChangingMap.update<Old, New, V, E>(
 
   edit value = @entries.get(old_key) else return false
   change(edit value) catch failure {
-    refile(edit @entries, @scheme, @stage, old_key)
+    refile(edit @entries, edit @scheme, @stage, old_key)
     fail failure
   }
 
-  refile(edit @entries, @scheme, @stage, old_key)
+  refile(edit @entries, edit @scheme, @stage, old_key)
   true
 }
 
@@ -518,7 +530,8 @@ pub fn ChangingMap.keep_only(edit self, winner: Old) -> List<(Old, V)> fails Bad
 }
 
 // Rules that an entry in a collision gets a different new key, which no entry has so far. It keeps
-// that key whatever is written to it, until it's removed or given another by a later ruling.
+// that key until a write changes what the function gives for it, or it's removed or given another
+// by a later ruling.
 pub fn ChangingMap.assign_key(edit self, take old_key: Old, take new_key: New) fails BadRuling {
   require @stage is not :ended
   claim succeeds
@@ -528,7 +541,7 @@ pub fn ChangingMap.assign_key(edit self, take old_key: Old, take new_key: New) f
   claim if fails { identical(self, old self) } else { @holds(old old_key, old new_key) }
   claim identical(@peek(old old_key), (old self).peek(old old_key)) and @size() == (old self).size()
   claim @entries.agrees_except(old @entries, old old_key)
-  claim if succeeds { @scheme.assigned.get(old old_key) == old new_key }
+  claim if succeeds { @scheme.assigned.get(old old_key)?.new_key == old new_key }
   claim every other: Old {
     other == old old_key or @scheme.assigned.get(other) == (old @scheme.assigned).get(other)
   }
@@ -536,7 +549,8 @@ pub fn ChangingMap.assign_key(edit self, take old_key: Old, take new_key: New) f
   if @contested_key_of(old_key) is none { fail :not_in_collision }
   proof @storage_matches(new_key)
   if @entries.is_taken(new_key) { fail :key_taken }
-  @scheme.assigned[old_key] = new_key
+  own_key = @scheme.own_key(old_key, @entries.get(old_key) else never)
+  @scheme.assigned[old_key] = Assignment { new_key, own_key }
   @entries.move_to(old_key, new_key)
 }
 
@@ -647,14 +661,21 @@ fn ChangingMap.confirm_miss(self, new_key: New) fails NoAnswer {
 // Moves an entry to the new key that its value calls for, unless the change has been abandoned.
 fn refile<Old: Key + Copy + Owned, New: Key + Copy + Owned, V: Owned>(
   edit entries: Entries<Old, New, V>,
-  scheme: Scheme<Old, New, V>,
+  edit scheme: Scheme<Old, New, V>,
   stage: Stage,
   old_key: Old,
 ) {
   proved require entries.get(old_key) is not none
 
+  // Without these, the proof of `update` takes a long search.
+  claim entries.agrees_except(old entries, old_key)
+  claim identical(entries.get(old_key), (old entries).get(old_key))
+  claim every other: Old {
+    other == old_key or scheme.assigned.get(other) == (old scheme).assigned.get(other)
+  }
+
   if stage is :abandoning { return }
-  new_key = scheme.key_for(old_key, entries.get(old_key) else never)
+  new_key = scheme.rekey(old_key, entries.get(old_key) else never)
   entries.move_to(old_key, new_key)
 }
 
@@ -726,9 +747,10 @@ pub spec fn ChangingMap.follows_the_function(self, before: ChangingMap<Old, New,
   }
 }
 
-// No other entry has changed, and this one is converted unless the change has been abandoned.
+// No other entry has changed, and this one is converted unless the change has been abandoned. Nor
+// has any ruling changed, unless the function now gives a different key for this entry.
 pub spec fn ChangingMap.only_wrote(self, before: ChangingMap<Old, New, V>, old_key: Old) -> Bool {
   @entries.agrees_except(before.entries, old_key)
-    and identical(@scheme, before.scheme)
+    and (identical(@scheme, before.scheme) or @own_key_of(old_key) != before.own_key_of(old_key))
     and (@stage is :abandoning or not @is_unconverted(old_key))
 }

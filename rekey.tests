@@ -218,7 +218,7 @@ test "a ruling can only give an entry a key that's free" {
   expect map.old_key_of(3) == "ann" and map.old_key_of(4) == "anne" and map.old_key_of(1) == "annie"
 }
 
-test "an assigned key outlasts a write, but not a removal" {
+test "an assigned key outlasts a write that leaves the number alone, but not a removal" {
   var map = three_who_collide()
   map.assign_key("ann", 3)
   map.put("ann", Account { number: 1, balance: 5 })
@@ -244,6 +244,57 @@ test "an assigned key gives way when a write changes the entry's number" {
   map.put("bo", Account { number: 10 })
   expect map.old_key_of(10) == "bo" and map.get_by_new(9) is none
   expect map.finish().keys().sorted() == [8, 10]
+}
+
+test "an assignment ends for good, even if the number changes to the assigned key and back" {
+  var map = bo_assigned_9()
+  expect map.update("bo", (edit account) => account.number = 9)
+  expect map.old_key_of(9) == "bo"
+
+  expect map.update_by_new(9, (edit account) => account.number = 8)
+  expect map.colliding_on(8).sorted() == ["ann", "bo"] and map.get_by_new(9) is none
+  expect map.finish() fails :collisions(1)
+}
+
+test "an update that fails after changing the number ends the assignment too" {
+  var map = bo_assigned_9()
+  map.put("cy", Account { number: 10 })
+  expect map.update_by_new(9, (edit account) => {
+    account.number = 10
+    fail Overdrawn {}
+  }) fails Overdrawn {}
+
+  expect map.colliding_on(10).sorted() == ["bo", "cy"]
+  expect map.old_key_of(8) == "ann" and map.get_by_new(9) is none
+}
+
+test "a second assignment goes by the entry's number, and not by the key that it collided on" {
+  var map = accounts([("ann", 8), ("bo", 8), ("di", 9)])
+  for name in ["ann", "bo"] { map.touch(name) }
+  map.assign_key("bo", 9)
+  map.touch("di")
+  expect map.colliding_on(9).sorted() == ["bo", "di"]
+
+  map.assign_key("bo", 11)
+  map.put("bo", Account { number: 8, balance: 5 })
+  expect map.old_key_of(11) == "bo"
+  expect map.finish() == Map.of_pairs([
+    (8, Account { number: 8 }),
+    (9, Account { number: 9 }),
+    (11, Account { number: 8, balance: 5 }),
+  ])
+}
+
+test "an assignment outlasts a ruling for its entry, and an update that ends on the same number" {
+  var map = bo_assigned_9()
+  map.put("di", Account { number: 9 })
+  expect map.keep_only("bo").size == 1
+  expect map.update("bo", (edit account) => {
+    account.number = 10
+    account.number -= 2
+  })
+
+  expect map.old_key_of(9) == "bo"
 }
 
 test "completion is refused until every entry is converted and every collision is resolved" {

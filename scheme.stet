@@ -1,15 +1,32 @@
 // Says which new key an entry should have.
 
-// A key that a ruling assigned takes the place of the function's.
+// The key that a ruling gave an entry, and what the function gave for that entry at the time.
+pub data Assignment<New> { new_key: New, own_key: New }
+
+// A key that a ruling assigned takes the place of the function's, until the function's changes.
 pub data Scheme<Old: Key + Copy + Owned, New: Key + Copy + Owned, V: Owned> {
   new_key_for: (fn(Old, V) -> New)?,  // This is none once the change has ended.
-  assigned: Map<Old, New> = Map(),
+  assigned: Map<Old, Assignment<New>> = Map(),
 }
 
-pub fn Scheme.key_for(self, old_key: Old, value: V) -> New {
-  claim @new_key_for is some(own_key)
-    and result == if @assigned.has(old_key) { @assigned[old_key] } else { own_key(old_key, value) }
+// Returns what the function gives, whatever has been ruled.
+pub fn Scheme.own_key(self, old_key: Old, value: V) -> New {
+  claim @new_key_for is some(function) and result == function(old_key, value)
 
   new_key_for = @new_key_for else never
-  if @assigned.get(old_key) is some(new_key) { new_key } else { new_key_for(old_key, value) }
+  new_key_for(old_key, value)
+}
+
+// Returns the key for an entry that now has this value. If the function no longer gives what it did
+// at the ruling, that ends the entry's assignment.
+pub fn Scheme.rekey(edit self, old_key: Old, value: V) -> New {
+  own_key = @own_key(old_key, value)
+  assignment = @assigned.get(old_key) else return own_key
+  if assignment.own_key == own_key { return assignment.new_key }
+  @assigned.swap_remove(old_key)
+  own_key
+}
+
+pub spec fn Scheme.key_for(self, old_key: Old, value: V) -> New {
+  @assigned.get(old_key)?.new_key else @own_key(old_key, value)
 }
