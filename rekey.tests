@@ -50,6 +50,15 @@ test "entries that collide answer only to their old keys" {
   expect "{map.progress()}" == "1 of 3 converted, 2 set aside in 1 collision"
 }
 
+test "progress groups the thousands in all four numbers" {
+  var map = accounts([])
+  for at in 0..5000 {
+    map.put("user {at}", Account { number: if at < 4000 { at / 2 } else { at } })
+  }
+
+  expect "{map.progress()}" == "1,000 of 5,000 converted, 4,000 set aside in 2,000 collisions"
+}
+
 test "a write through either key is seen through both" {
   var map = accounts([("ann", 1), ("bo", 2)])
   expect map.update("ann", (edit account) => account.balance += 5)
