@@ -88,9 +88,11 @@ pub data Progress { unconverted: Size, converted: Size, set_aside: Size, collisi
 
 Progress is Shown {
   fn text(self) -> Text {
-    total = @unconverted + @converted + @set_aside
+    total = (@unconverted + @converted + @set_aside).with_commas()
+    converted = @converted.with_commas()
+    set_aside = @set_aside.with_commas()
     collisions = @collisions.with_noun("collision", "collisions")
-    "{@converted} of {total} converted, {@set_aside} set aside in {collisions}"
+    "{converted} of {total} converted, {set_aside} set aside in {collisions}"
   }
 }
 
