@@ -1,15 +1,14 @@
 # Notes
 
 ## Open questions about the spec
-- **May `assign_key` pause when the table of assigned keys grows?** It always has: 0.2 s at worst, with 2.5 million keys assigned. README.md's list of pauses didn't name that table when rule 8 was settled on today's behavior, and now does. Ruling it out would need a table that grows in steps.
-- **Should the entries be listable during the change?** Here they aren't, so a program can't save or export them all until it ends, unless it keeps its own list of old keys.
+- **Should `next_page` and `stop_walk` panic once the map has been handed back?** The walk is dropped then, and with none open a page is refused and stopping does nothing. But every other call on a change that has ended panics, so these do too. Code that pages while other code abandons has to look at `stage` first.
 
 ## Rules that must always hold
 1. Every entry exists exactly once. Nothing that the map does by itself loses, doubles or alters one.
 2. What I write through either key, I read through both.
 3. I'm never told that a new key has no entry while any entry remains unconverted.
 4. Entries that land on the same new key wait for my ruling. The map never picks a winner.
-5. The change can't be completed while a collision is unresolved, or an entry is unconverted.
+5. The change can't be completed while a collision is unresolved, an entry is unconverted or a walk is open.
 6. Abandoning gives me back every entry under its old key, with all that I wrote.
 7. No call makes me wait for the whole map to convert, or to convert back.
 8. A pause is in proportion to the map's size only in the places that README.md lists.
@@ -18,14 +17,21 @@
 11. A hit by new key is given while entries remain unconverted, for writes and removals too.
 12. A ruling keeps one entry, or gives one a different key.
 13. When an update by new key tells me that it was refused, nothing was written. I can tell a refusal from my closure's own failure, whatever its type, and I get that failure whole.
-14. An entry is under the key that my function gives for its current value, unless I assigned it another and no write since has changed what the function gives.
+14. An entry is under the key that my function gives for its current value, unless I assigned or reinstated another and no write since has changed what the function gives.
+15. A walk that reaches its end has given every entry of the moment when it began exactly once, as it then was, and nothing else.
+16. No amount of writing between pages can keep a walk from ending.
+17. A walk converts nothing, changes no entry and never holds up abandoning.
+18. Beginning a walk copies no entry, and a value is copied ahead of its page only by a call that writes or removes it. A walk holds no memory once it's over or stopped.
+19. Started again from a walk that began before any abandoning, with the same function, a change puts every entry under the key that it had, or would have converted to, when the walk began.
 
 ## Other rules
 - The order of entries isn't kept. Nor is it promised which entries a batch takes, or in what order collisions are listed.
-- If both collisions and unconverted entries remain, `finish` reports the collisions.
+- If both collisions and unconverted entries remain, `finish` reports the collisions. It reports an open walk only if nothing else is in the way.
 - `assign_key` refuses a key that an entry has already landed on. An unconverted entry may still land there later, which is a new collision.
 - An update is one write. If its closure changes what the function gives and then changes it back, an assigned key stays.
 - If `keep_only` rules for an entry that collided on its assigned key, the assignment goes on as it was.
 - If an update's closure fails partway, the entry moves to the key that its value then calls for.
 - While a change is being abandoned, nothing converts, no collisions are listed, rulings fail with `:not_in_collision` and `new_key_of` is none. `progress` counts the entries that have yet to move back as converted or set aside, and counts the collisions among them.
 - `abandon(0)` gives up the change without moving anything. If there's nothing to move back, it returns the Map at once, so its result mustn't be discarded.
+- The page that gives a walk's last record says that it's over. A walk of an empty map stays open until its first page, which ends it even if it's a page of 0.
+- A reinstated key counts as assigned, even if it's the key that the function gives, so a walk that begins later shows it.
