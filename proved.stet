@@ -148,6 +148,7 @@ pub type Call =
   | colliding_on(Int)
   | keep_only(Text)
   | assign_key(Text, Int)
+  | reinstate(Text, Int)
   | finish
   | abandon(Size)
 
@@ -173,6 +174,7 @@ pub fn make_call(edit map: Numbered, call: Call) {
     :colliding_on(number) => _ = map.colliding_on(number)
     :keep_only(name) => _ = map.keep_only(name)
     :assign_key(name, number) => map.assign_key(name, number)
+    :reinstate(name, number) => map.reinstate(name, number)
     :finish => _ = map.finish()
     :abandon(limit) => _ = map.abandon(limit)
   }

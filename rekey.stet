@@ -6,7 +6,7 @@ pub module
 part proofs/rekey
 
 import ./entries { Entries }
-import ./scheme { Assignment, Scheme }
+import ./scheme { Scheme }
 
 pub type ChangingMap<Old: Key + Copy + Owned, New: Key + Copy + Owned, V: Owned> {
   scheme: Scheme<Old, New, V>,
@@ -51,13 +51,13 @@ pub type ChangingMap<Old: Key + Copy + Owned, New: Key + Copy + Owned, V: Owned>
     }
   }
 
-  // Only a ruling overrides the caller's function.
+  // Only a ruling, or reinstating one, overrides the caller's function.
   claim @stage is :ended or @scheme.new_key_for is not none
   claim every pub method {
     @stage is :ended or identical(@scheme.new_key_for, old @scheme.new_key_for)
   }
 
-  claim every pub method except [assign_key] {
+  claim every pub method except [assign_key, reinstate] {
     every old_key, assignment in @scheme.assigned {
       (old @scheme.assigned).get(old_key) == assignment
     }
@@ -65,7 +65,7 @@ pub type ChangingMap<Old: Key + Copy + Owned, New: Key + Copy + Owned, V: Owned>
 
   // A ruling stands for as long as its entry does and the function gives the same key for it,
   // unless a later one replaces it.
-  claim every pub method except [assign_key] {
+  claim every pub method except [assign_key, reinstate] {
     every old_key, assignment in old @scheme.assigned {
       @entries.get(old_key) is none
         or (@stage is :changing and @own_key_of(old_key) != (old self).own_key_of(old_key))
@@ -136,6 +136,18 @@ BadRuling is Shown {
     match self {
       :not_in_collision => "that entry isn't waiting for a ruling"
       :key_taken => "another entry already has that key"
+    }
+  }
+}
+
+// Why a key couldn't be reinstated.
+pub type NotReinstated = abandoned | no_such_entry
+
+NotReinstated is Shown {
+  fn text(self) -> Text {
+    match self {
+      :abandoned => "the change has been abandoned"
+      :no_such_entry => "no entry has that old key"
     }
   }
 }
@@ -551,8 +563,28 @@ pub fn ChangingMap.assign_key(edit self, take old_key: Old, take new_key: New) f
   if @contested_key_of(old_key) is none { fail :not_in_collision }
   proof @storage_matches(new_key)
   if @entries.is_taken(new_key) { fail :key_taken }
-  own_key = @scheme.own_key(old_key, @entries.get(old_key) else never)
-  @scheme.assigned[old_key] = Assignment { new_key, own_key }
+  @scheme.assign(old_key, @entries.get(old_key) else never, new_key)
+  @entries.move_to(old_key, new_key)
+}
+
+// Gives an entry a key that it was assigned before a restart, and converts it. Unlike a ruling,
+// this needs no collision, and makes one if the key is taken. The key lasts as an assigned one
+// does.
+pub fn ChangingMap.reinstate(edit self, take old_key: Old, take new_key: New) fails NotReinstated {
+  require @stage is not :ended
+  claim (fails :abandoned) == (@stage is :abandoning)
+  claim (fails :no_such_entry) == (@stage is :changing and (old self).peek(old old_key) is none)
+  claim if fails { identical(self, old self) } else { @has_landed_on(old old_key, old new_key) }
+  claim identical(@peek(old old_key), (old self).peek(old old_key)) and @size() == (old self).size()
+  claim @entries.agrees_except(old @entries, old old_key)
+  claim if succeeds { @scheme.assigned.get(old old_key)?.new_key == old new_key }
+  claim every other: Old {
+    other == old old_key or @scheme.assigned.get(other) == (old @scheme.assigned).get(other)
+  }
+
+  if @stage is :abandoning { fail :abandoned }
+  value = @entries.get(old_key) else fail :no_such_entry
+  @scheme.assign(old_key, value, new_key)
   @entries.move_to(old_key, new_key)
 }
 

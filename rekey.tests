@@ -306,6 +306,36 @@ test "an assignment outlasts a ruling for its entry, and an update that ends on 
   expect map.old_key_of(9) == "bo"
 }
 
+test "reinstating needs no collision, and converts that entry alone" {
+  var map = accounts([("ann", 8), ("bo", 8)])
+  map.reinstate("bo", 9)
+  expect map.old_key_of(9) == "bo" and map.new_key_of("ann") is none
+}
+
+test "a reinstated key may be taken, and replaces an earlier assignment" {
+  var map = bo_assigned_9()
+  map.reinstate("bo", 8)
+  expect map.colliding_on(8).sorted() == ["ann", "bo"] and map.get_by_new(9) is none
+}
+
+test "a reinstated key lasts until the entry's number changes from what it was then" {
+  var map = bo_assigned_9()
+  map.put("bo", Account { number: 10 })
+  map.reinstate("bo", 9)
+  map.put("bo", Account { number: 10, balance: 5 })
+  expect map.old_key_of(9) == "bo"
+
+  map.put("bo", Account { number: 8 })
+  expect map.colliding_on(8).sorted() == ["ann", "bo"]
+}
+
+test "reinstating is refused once the change is abandoned, or else if there's no such entry" {
+  var map = bo_assigned_9()
+  expect map.reinstate("ed", 9) fails :no_such_entry
+  expect map.abandon(0) is none
+  expect map.reinstate(each("bo", "ed"), 9) fails :abandoned
+}
+
 test "completion is refused until every entry is converted and every collision is resolved" {
   var map = accounts([("ann", 1), ("anne", 1), ("bo", 2)])
   expect map.finish() fails :unconverted(3)
@@ -346,6 +376,7 @@ type Method =
   | colliding_on
   | keep_only
   | assign_key
+  | reinstate
   | finish
   | abandon
 
@@ -369,6 +400,7 @@ fn call(edit map: Accounts, method: Method) {
     :colliding_on => _ = map.colliding_on(1)
     :keep_only => _ = map.keep_only("ann")
     :assign_key => map.assign_key("ann", 2)
+    :reinstate => map.reinstate("ann", 2)
     :finish => _ = map.finish()
     :abandon => _ = map.abandon(1)
   }
@@ -441,4 +473,6 @@ test "each refusal explains itself" {
     == "an update stopped partway: {NoAnswer.abandoned}"
   expect "{BadRuling.not_in_collision}".contains("isn't waiting")
   expect "{BadRuling.key_taken}".contains("already has that key")
+  expect "{NotReinstated.abandoned}" == "the change has been abandoned"
+  expect "{NotReinstated.no_such_entry}" == "no entry has that old key"
 }

@@ -17,6 +17,12 @@ pub fn Scheme.own_key(self, old_key: Old, value: V) -> New {
   new_key_for(old_key, value)
 }
 
+// Overrides the function for an entry that has this value, in place of any earlier assignment.
+pub fn Scheme.assign(edit self, old_key: Old, value: V, take new_key: New) {
+  own_key = @own_key(old_key, value)
+  @assigned[old_key] = Assignment { new_key, own_key }
+}
+
 // Returns the key for an entry that now has this value. If the function no longer gives what it did
 // at the ruling, that ends the entry's assignment.
 pub fn Scheme.rekey(edit self, old_key: Old, value: V) -> New {

@@ -42,6 +42,7 @@ var map = midway()
   map.keep_only(30_000).size == 1
   map.assign_key(50_000, -1); map.old_key_of(-1) == 50_000
   map.assign_key(50_000, -1); _ = map.put(50_000, -2); map.old_key_of(-2) == 50_000
+  map.reinstate(90_000, 40_000); map.new_key_of(90_000) == 40_000
   map.finish() fails :collisions(10_001)
   map.abandon(10) is none
 var map = midway(); _ = map.abandon(30_000)

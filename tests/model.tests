@@ -21,6 +21,7 @@ type Step =
   | convert(Limit)
   | keep_only(Name)
   | assign_key(Name, Number)
+  | reinstate(Name, Number)
 
 type Accounts = ChangingMap<Name, Int, Account>
 
@@ -130,6 +131,10 @@ fn Model.put(edit self, name: Name, account: Account) {
   @touch(name)
 }
 
+fn Model.assign(edit self, name: Name, number: Int) {
+  if edit @rows.first_where(row => row.name == name) is some(row) { row.assigned = number }
+}
+
 fn Model.remove(edit self, name: Name) { @rows.retain(row => row.name != name) }
 
 fn take_step(edit map: Accounts, edit model: Model, step: Step) {
@@ -221,7 +226,16 @@ fn take_step(edit map: Accounts, edit model: Model, step: Step) {
       expect map.assign_key(name, number) fails :key_taken
     } else {
       map.assign_key(name, number)
-      if edit model.rows.first_where(row => row.name == name) is some(row) { row.assigned = number }
+      model.assign(name, number)
+    }
+    :reinstate(name, number) => if model.is_abandoned {
+      expect map.reinstate(name, number) fails :abandoned
+    } else if model.account(name) is none {
+      expect map.reinstate(name, number) fails :no_such_entry
+    } else {
+      map.reinstate(name, number)
+      model.assign(name, number)
+      model.touch(name)
     }
   }
 }
