@@ -2,12 +2,14 @@
 // key an entry should have, and doesn't work that out.
 
 import ./paired { Paired }
+import ./roll { Place, Roll, Table }
 import ./set_aside { SetAside }
 
 pub type Entries<Old: Key + Copy + Owned, New: Key + Copy + Owned, V: Owned> {
   pub readonly unconverted: Map<Old, V>,
   pub readonly converted: Paired<Old, New, V>,
   pub readonly set_aside: SetAside<Old, New, V>,
+  pub readonly roll: Roll<Old>,  // This is empty unless a walk is open.
 }
   // No entry is in two places.
   claim every old_key: Old {
@@ -27,7 +29,7 @@ pub fn Entries.new(take unconverted: Map<Old, V>) -> Entries<Old, New, V> {
   claim result.converted.size() == 0 and result.set_aside.size() == 0
 
   converted = Paired<Old, New, V>.new(unconverted.size)
-  Entries { unconverted, converted, set_aside: SetAside.new() }
+  Entries { unconverted, converted, set_aside: SetAside.new(), roll: Roll.empty() }
 }
 
 pub fn Entries.size(self) -> Int { @unconverted.size + @converted.size() + @set_aside.size() }
@@ -54,6 +56,7 @@ pub fn Entries.add(edit self, take old_key: Old, take new_key: New, take value: 
 
   if @converted.old_key_of(new_key) is some(holder) {
     rival = copy holder
+    @pin_for_removal(rival)
     rival_value = @converted.remove(rival) else never
     @set_aside.add(rival, new_key, rival_value)
   }
@@ -81,6 +84,7 @@ pub fn Entries.remove(edit self, old_key: Old) -> V? {
   claim @unconverted.size == old @unconverted.size - Int((old @unconverted).has(old_key))
   claim @agrees_except(old self, old_key)
 
+  @pin_for_removal(old_key)
   if @unconverted.swap_remove(old_key) is some(value) { return value }
   if @converted.remove(old_key) is some(value) { return value }
 
@@ -88,6 +92,7 @@ pub fn Entries.remove(edit self, old_key: Old) -> V? {
   removed = @set_aside.remove(old_key)
   if @set_aside.group(new_key) is some(group) and group.size == 1 {
     survivor = copy group.key_at(0)
+    pin_survivor(edit @roll, @set_aside, survivor)
     survivor_value = @set_aside.remove(survivor) else never
     @converted.add(survivor, new_key, survivor_value)
   }
@@ -117,6 +122,71 @@ pub fn Entries.unconvert_one(edit self) {
   old_key = copy (@converted.last_key() else @set_aside.last_key() else never)
   value = @remove(old_key) else never
   @add_unconverted(old_key, value)
+}
+
+// Puts the key of every entry on the roll. Each stays there until it's called, wherever its entry
+// moves and even if it's removed.
+pub fn Entries.begin_roll(edit self) {
+  @roll = Roll.new(@unconverted.size, @converted.size(), @set_aside.size())
+}
+
+pub fn Entries.clear_roll(edit self) { @roll = Roll.empty() }
+
+pub fn Entries.is_on_roll(self, old_key: Old) -> Bool {
+  @roll.is_pinned(old_key) or (@place_of(old_key) is some(place) and @roll.relies_on(place))
+}
+
+// Takes a key off the roll, and returns it.
+pub fn Entries.call_next(edit self) -> Old {
+  proved require @roll.size() > 0
+
+  (place, pinned) = @roll.pop()
+  pinned else copy @key_at(place)
+}
+
+// Call this before an entry leaves its table, whose last entry will then move into the gap.
+fn Entries.pin_for_removal(edit self, old_key: Old) {
+  if @roll.size() == 0 { return }
+  place = @place_of(old_key) else return
+  last = Place { ..place, position: @size_of(place.table) - 1 }
+  @roll.pin(place, old_key)
+  @roll.pin(last, @key_at(last))
+}
+
+// Does the same for an entry that's alone in its group. That breaks a claim of Entries, so this
+// can't be a method.
+fn pin_survivor<Old: Key + Copy + Owned, New: Key + Copy + Owned, V: Owned>(
+  edit roll: Roll<Old>,
+  set_aside: SetAside<Old, New, V>,
+  survivor: Old,
+) {
+  if roll.size() == 0 { return }
+  position = set_aside.position(survivor) else never
+  last = set_aside.size() - 1
+  roll.pin(Place { table: :set_aside, position }, survivor)
+  roll.pin(Place { table: :set_aside, position: last }, set_aside.key_at(last))
+}
+
+fn Entries.place_of(self, old_key: Old) -> Place? {
+  if @converted.position(old_key) is some(position) { return Place { table: :converted, position } }
+  if @set_aside.position(old_key) is some(position) { return Place { table: :set_aside, position } }
+  Place { table: :unconverted, position: try @unconverted.position(old_key) }
+}
+
+fn Entries.key_at(self, place: Place) -> read Old {
+  match place.table {
+    :unconverted => @unconverted.key_at(place.position)
+    :converted => @converted.key_at(place.position)
+    :set_aside => @set_aside.key_at(place.position)
+  }
+}
+
+fn Entries.size_of(self, table: Table) -> Size {
+  match table {
+    :unconverted => @unconverted.size
+    :converted => @converted.size()
+    :set_aside => @set_aside.size()
+  }
 }
 
 // Returns the entries under their old keys, and frees the other tables.

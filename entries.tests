@@ -24,3 +24,42 @@ test "the last entry that's left in a collision gets the key" {
   expect entries.converted.get_by_new(1) == 30 and entries.converted.get_by_new(2) == 20
   expect entries.set_aside.size() == 0 and entries.size() == 2
 }
+
+// With so few keys, moves often name the same entry, and entries often collide.
+type Small = Int where 0 <= it <= 7
+type Move = put(Small, Small) | remove(Small) | unconvert | call
+
+fn make_move(edit entries: Entries<Int, Int, Int>, edit uncalled: Set<Int>, move: Move) {
+  match move {
+    :put(old_key, new_key) => if entries.get(old_key) is none {
+      entries.add(old_key, new_key, 0)
+    } else {
+      entries.move_to(old_key, new_key)
+    }
+    :remove(old_key) => _ = entries.remove(old_key)
+    :unconvert => if entries.unconverted.size < entries.size() { entries.unconvert_one() }
+    :call => if entries.roll.size() > 0 { expect uncalled.swap_remove(entries.call_next()) }
+  }
+}
+
+test "a roll calls each key that it began with once, however the entries move" (
+  before: List<Move>,
+  during: List<Move>,
+) {
+  var entries = Entries<Int, Int, Int>.new(Map.of([0, 1, 2, 3, 4, 5], key => (key, 0)))
+  var uncalled = Set<Int>()
+  for move in before { make_move(edit entries, edit uncalled, move) }
+
+  entries.begin_roll()
+  for key in 0..=7 {
+    if entries.get(key) is not none { uncalled.add(key) }
+  }
+
+  for move in during + List.filled(8, Move.call) {
+    make_move(edit entries, edit uncalled, move)
+    expect entries.roll.size() == uncalled.size
+    for key in 0..=7 { expect entries.is_on_roll(key) == uncalled.has(key) }
+  }
+
+  expect uncalled.is_empty()
+}

@@ -35,6 +35,10 @@ pub fn Paired.old_key_of(self, new_key: New) -> read Old? {
   @old_keys.key_at(try @by_new.position(new_key))
 }
 
+pub fn Paired.position(self, old_key: Old) -> Int? { @old_keys.position(old_key) }
+
+pub fn Paired.key_at(self, position: Size) -> read Old { @old_keys.key_at(position) }
+
 // Returns the old key of the entry that's cheapest to remove.
 pub fn Paired.last_key(self) -> read Old? {
   if @old_keys.is_empty() { none } else { @old_keys.key_at(@old_keys.size - 1) }

@@ -27,6 +27,10 @@ pub fn SetAside.new_key_of(self, old_key: Old) -> read New? { (try @entries.get(
 // Returns the old keys of the entries that landed on this key, or none if there aren't any.
 pub fn SetAside.group(self, new_key: New) -> read Set<Old>? { @groups.get(new_key) }
 
+pub fn SetAside.position(self, old_key: Old) -> Int? { @entries.position(old_key) }
+
+pub fn SetAside.key_at(self, position: Size) -> read Old { @entries.key_at(position) }
+
 // Returns the old key of the entry that's cheapest to remove.
 pub fn SetAside.last_key(self) -> read Old? {
   if @entries.is_empty() { none } else { @entries.key_at(@entries.size - 1) }

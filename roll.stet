@@ -1,0 +1,68 @@
+// Lists the old keys that a walk has yet to call, without copying them all first.
+//
+// The roll is a list of places in the tables of entries, and each stands for the key that was there
+// when it began. Adding to a table moves nothing. A removal does, so the keys that it's about to
+// move are first pinned to their places here. No write makes the roll longer.
+
+import ./paired { Paired }
+
+pub type Table = unconverted | converted | set_aside
+
+pub data Place { table: Table, position: Size }
+
+// Each count is of the places at the start of that table which have yet to be called.
+pub type Roll<Old: Key + Copy + Owned> {
+  unconverted: Size,
+  converted: Size,
+  set_aside: Size,
+  pinned: Paired<Old, Place, ()>,
+}
+
+pub fn Roll.new(unconverted: Size, converted: Size, set_aside: Size) -> Roll<Old> {
+  Roll { unconverted, converted, set_aside, pinned: Paired.new(0) }
+}
+
+pub fn Roll.empty() -> Roll<Old> { Roll.new(0, 0, 0) }
+
+pub fn Roll.size(self) -> Int { @unconverted + @converted + @set_aside }
+
+pub fn Roll.is_pinned(self, old_key: Old) -> Bool { @pinned.new_key_of(old_key) is not none }
+
+// The place has yet to be called, and stands for the key that's there now.
+pub fn Roll.relies_on(self, place: Place) -> Bool {
+  place.position < @left_in(place.table) and @pinned.old_key_of(place) is none
+}
+
+// Remembers the key that's in a place, if the roll needs it, so that it can move.
+pub fn Roll.pin(edit self, place: Place, old_key: Old) {
+  if @relies_on(place) { @pinned.add(old_key, place, ()) }
+}
+
+// Takes a place off the roll, and returns it with the key that was pinned to it, if any.
+pub fn Roll.pop(edit self) -> (Place, Old?) {
+  proved require @size() > 0
+
+  // Batches also work from the ends of the tables, so they often move what's been called already.
+  place = if @unconverted > 0 {
+    @unconverted -= 1
+    Place { table: :unconverted, position: @unconverted }
+  } else if @converted > 0 {
+    @converted -= 1
+    Place { table: :converted, position: @converted }
+  } else {
+    @set_aside -= 1
+    Place { table: :set_aside, position: @set_aside }
+  }
+
+  old_key = copy (@pinned.old_key_of(place) else return (place, none))
+  _ = @pinned.remove(old_key)
+  (place, old_key)
+}
+
+fn Roll.left_in(self, table: Table) -> Size {
+  match table {
+    :unconverted => @unconverted
+    :converted => @converted
+    :set_aside => @set_aside
+  }
+}
