@@ -7,10 +7,12 @@ part proofs/rekey
 
 import ./entries { Entries }
 import ./scheme { Scheme }
+import ./walk { Walk }
 
 pub type ChangingMap<Old: Key + Copy + Owned, New: Key + Copy + Owned, V: Owned> {
   scheme: Scheme<Old, New, V>,
   entries: Entries<Old, New, V>,
+  walk: Walk<Old, New, V>? = none,
   pub readonly stage: Stage = :changing,
 }
   // No entry is left under a stale key.
@@ -153,7 +155,7 @@ NotReinstated is Shown {
 }
 
 // Why the change can't be completed. A number counts the collisions or the entries that remain.
-pub type Unfinished = collisions(Size) | unconverted(Size) | abandoned
+pub type Unfinished = collisions(Size) | unconverted(Size) | abandoned | walk_open
 
 Unfinished is Shown {
   fn text(self) -> Text {
@@ -161,6 +163,24 @@ Unfinished is Shown {
       :collisions(count) => "{count.with_noun("collision", "collisions")} still to resolve"
       :unconverted(count) => "{count.with_noun("entry", "entries")} still to convert"
       :abandoned => "the change has been abandoned"
+      :walk_open => "a walk is still open"
+    }
+  }
+}
+
+// An entry as it stood when a walk began.
+pub data Record<Old, New, V> { old_key: Old, value: V, assigned_key: New? }
+
+pub data Page<Old, New, V> { records: List<Record<Old, New, V>>, is_over: Bool }
+
+// Why a walk couldn't begin, or give a page.
+pub type WalkRefusal = already_open | not_open
+
+WalkRefusal is Shown {
+  fn text(self) -> Text {
+    match self {
+      :already_open => "another walk is still open"
+      :not_open => "no walk is open"
     }
   }
 }
@@ -321,6 +341,7 @@ pub fn ChangingMap.put(edit self, take old_key: Old, take value: V) -> ignorable
   claim @size() == (old self).size() + Int(result is none)
   claim @only_wrote(old self, old old_key)
 
+  @save_for_walk(old_key)
   if edit @entries.get(old_key) is some(stored) {
     previous = replace(edit stored, value)
     refile(edit @entries, edit @scheme, @stage, old_key)
@@ -350,6 +371,7 @@ pub fn ChangingMap.update<Old, New, V, E>(
     and @size() == (old self).size()
   claim @only_wrote(old self, old_key)
 
+  @save_for_walk(old_key)
   edit value = @entries.get(old_key) else return false
   change(edit value) catch failure {
     refile(edit @entries, edit @scheme, @stage, old_key)
@@ -402,6 +424,7 @@ pub fn ChangingMap.remove(edit self, old_key: Old) -> ignorable V? {
   claim @size() == (old self).size() - Int(result is not none)
   claim @entries.agrees_except(old @entries, old_key)
 
+  @save_for_walk(old_key)
   _ = @scheme.assigned.swap_remove(old_key)
   @entries.remove(old_key)
 }
@@ -563,8 +586,7 @@ pub fn ChangingMap.assign_key(edit self, take old_key: Old, take new_key: New) f
   if @contested_key_of(old_key) is none { fail :not_in_collision }
   proof @storage_matches(new_key)
   if @entries.is_taken(new_key) { fail :key_taken }
-  @scheme.assign(old_key, @entries.get(old_key) else never, new_key)
-  @entries.move_to(old_key, new_key)
+  @assign(old_key, new_key)
 }
 
 // Gives an entry a key that it was assigned before a restart, and converts it. Unlike a ruling,
@@ -583,9 +605,40 @@ pub fn ChangingMap.reinstate(edit self, take old_key: Old, take new_key: New) fa
   }
 
   if @stage is :abandoning { fail :abandoned }
-  value = @entries.get(old_key) else fail :no_such_entry
-  @scheme.assign(old_key, value, new_key)
-  @entries.move_to(old_key, new_key)
+  if @entries.get(old_key) is none { fail :no_such_entry }
+  @assign(old_key, new_key)
+}
+
+// Begins a walk over the entries as they stand now, without copying any. Nothing that happens to
+// them later shows in its pages.
+pub fn ChangingMap.begin_walk<Old, New, V: Owned + Copy>(edit self) fails WalkRefusal {
+  require @stage is not :ended
+
+  if @walk is not none { fail :already_open }
+  @walk = Walk.new(shows_assigned_keys: @stage is :changing)
+  @entries.begin_roll()
+}
+
+// Returns at most `limit` more of the walk's records, and closes the walk if it has no more.
+pub fn ChangingMap.next_page<Old, New, V: Owned + Copy>(edit self, limit: Size) -> Page<Old, New, V>
+    fails WalkRefusal {
+  require @stage is not :ended
+
+  if @walk is none { fail :not_open }
+  var records = List<Record<Old, New, V>>()
+  for _ in 0..min(limit, @entries.roll.size()) { records.push(@next_record()) }
+
+  is_over = @entries.roll.size() == 0
+  if is_over { @stop_walk() }
+  Page { records, is_over }
+}
+
+// Closes the walk, if one is open, and frees all that it held.
+pub fn ChangingMap.stop_walk(edit self) {
+  require @stage is not :ended
+
+  @walk = none
+  @entries.clear_roll()
 }
 
 // Completes the change: drops the old keys, and returns the entries under their new ones. A refusal
@@ -633,13 +686,15 @@ pub fn ChangingMap.finish(edit self) -> Map<New, V> fails Unfinished {
   progress = @progress()
   if progress.collisions > 0 { fail :collisions(progress.collisions) }
   if progress.unconverted > 0 { fail :unconverted(progress.unconverted) }
+  if @walk is not none { fail :walk_open }
 
   @end().into_converted()
 }
 
 // Gives up the change for good, and moves at most `limit` entries back. Call it until it returns
 // the entries under their old keys. Meanwhile old keys work as before, and new ones fail. No write
-// is undone, so an entry that a ruling removed stays removed.
+// is undone, so an entry that a ruling removed stays removed. A walk goes on until the entries are
+// returned, and is then dropped.
 pub fn ChangingMap.abandon(edit self, limit: Size) -> Map<Old, V>? {
   require @stage is not :ended
   claim (result is none) == (limit < (old self).size() - (old self).progress().unconverted)
@@ -669,7 +724,38 @@ pub fn ChangingMap.abandon(edit self, limit: Size) -> Map<Old, V>? {
 fn ChangingMap.end(edit self) -> Entries<Old, New, V> {
   @stage = :ended
   @scheme = Scheme { new_key_for: none }
+  @walk = none
   replace(edit @entries, Entries.new(Map()))
+}
+
+// Moves an entry to a key that takes the place of the function's.
+fn ChangingMap.assign(edit self, take old_key: Old, take new_key: New) {
+  proved require @stage is :changing and @entries.get(old_key) is not none
+
+  if edit @walk is some(walk) and @entries.is_on_roll(old_key) {
+    walk.save_assigned_key(old_key, @scheme.assigned_key(old_key))
+  }
+
+  @scheme.assign(old_key, @entries.get(old_key) else never, new_key)
+  @entries.move_to(old_key, new_key)
+}
+
+// Call this before writing or removing an entry, in case a walk has yet to give it.
+fn ChangingMap.save_for_walk(edit self, old_key: Old) {
+  edit walk = @walk else return
+  if @entries.is_on_roll(old_key) and @entries.get(old_key) is some(value) {
+    walk.save(old_key, value, @scheme.assigned_key(old_key))
+  }
+}
+
+fn ChangingMap.next_record<Old, New, V: Owned + Copy>(edit self) -> Record<Old, New, V> {
+  proved require @entries.roll.size() > 0
+
+  edit walk = @walk else never
+  old_key = @entries.call_next()
+  (saved, assigned_key) = walk.release(old_key, @scheme.assigned_key(old_key))
+  value = saved else copy (@entries.get(old_key) else never)
+  Record { old_key, value, assigned_key }
 }
 
 // Returns the key that an entry collided on, if it's waiting for a ruling.

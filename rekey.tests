@@ -377,6 +377,9 @@ type Method =
   | keep_only
   | assign_key
   | reinstate
+  | begin_walk
+  | next_page
+  | stop_walk
   | finish
   | abandon
 
@@ -401,6 +404,9 @@ fn call(edit map: Accounts, method: Method) {
     :keep_only => _ = map.keep_only("ann")
     :assign_key => map.assign_key("ann", 2)
     :reinstate => map.reinstate("ann", 2)
+    :begin_walk => map.begin_walk()
+    :next_page => _ = map.next_page(1)
+    :stop_walk => map.stop_walk()
     :finish => _ = map.finish()
     :abandon => _ = map.abandon(1)
   }
@@ -473,6 +479,9 @@ test "each refusal explains itself" {
     == "an update stopped partway: {NoAnswer.abandoned}"
   expect "{BadRuling.not_in_collision}".contains("isn't waiting")
   expect "{BadRuling.key_taken}".contains("already has that key")
+  expect "{Unfinished.walk_open}" == "a walk is still open"
+  expect "{WalkRefusal.already_open}" == "another walk is still open"
+  expect "{WalkRefusal.not_open}" == "no walk is open"
   expect "{NotReinstated.abandoned}" == "the change has been abandoned"
   expect "{NotReinstated.no_such_entry}" == "no entry has that old key"
 }

@@ -17,6 +17,8 @@ pub fn Scheme.own_key(self, old_key: Old, value: V) -> New {
   new_key_for(old_key, value)
 }
 
+pub fn Scheme.assigned_key(self, old_key: Old) -> New? { @assigned.get(old_key)?.new_key }
+
 // Overrides the function for an entry that has this value, in place of any earlier assignment.
 pub fn Scheme.assign(edit self, old_key: Old, value: V, take new_key: New) {
   own_key = @own_key(old_key, value)
