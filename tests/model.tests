@@ -1,6 +1,6 @@
 // Runs generated calls on a ChangingMap and on a plain list, and compares all that they answer.
 
-import rekey { ChangingMap, ClosureFailure, NoAnswer, Progress, Unfinished }
+import rekey { ChangingMap, ClosureFailure, NoAnswer, Progress, Record, Unfinished }
 
 // With so few keys, steps often name the same entry, and entries often collide.
 type Name = ann | bo | cy | di | ed
@@ -22,6 +22,9 @@ type Step =
   | keep_only(Name)
   | assign_key(Name, Number)
   | reinstate(Name, Number)
+  | begin_walk
+  | next_page(Limit)
+  | stop_walk
 
 type Accounts = ChangingMap<Name, Int, Account>
 
@@ -76,7 +79,14 @@ fn failing_update_by_new(edit map: Accounts, key: Int, account: Account, cause: 
 
 // The model stores no index and no collisions. It searches its rows for each answer.
 data Row { name: Name, account: Account, is_converted: Bool = false, assigned: Int? = none }
-data Model { rows: List<Row>, is_abandoned: Bool = false }
+
+// A walk is a copy of all the records, from which each page strikes out those that it gives.
+data Model {
+  rows: List<Row>,
+  is_abandoned: Bool = false,
+  walk: List<Record<Name, Int, Account>>? = none,
+}
+
 type Answer = found(Name) | missing | refused(NoAnswer)
 
 fn Model.account(self, name: Name) -> Account? {
@@ -114,7 +124,15 @@ fn Model.look_up(self, number: Int) -> Answer {
 fn Model.why_unfinished(self) -> Unfinished? {
   if @is_abandoned { return :abandoned }
   if not @collisions().is_empty() { return :collisions(@collisions().size) }
-  if @unconverted() > 0 { :unconverted(@unconverted()) } else { none }
+  if @unconverted() > 0 { return :unconverted(@unconverted()) }
+  if @walk is not none { :walk_open } else { none }
+}
+
+fn Model.records(self) -> List<Record<Name, Int, Account>> {
+  @rows.map(row => {
+    assigned_key = if @is_abandoned { none } else { row.assigned }
+    Record { old_key: row.name, value: row.account, assigned_key }
+  })
 }
 
 fn Model.touch(edit self, name: Name) {
@@ -237,6 +255,29 @@ fn take_step(edit map: Accounts, edit model: Model, step: Step) {
       model.assign(name, number)
       model.touch(name)
     }
+    :begin_walk => if model.walk is none {
+      map.begin_walk()
+      model.walk = model.records()
+    } else {
+      expect map.begin_walk() fails :already_open
+    }
+    :next_page(limit) => if edit model.walk is some(owed) {
+      page = map.next_page(limit)
+      expect page.records.size == min(limit, owed.size)
+      for record in page.records {
+        expect owed.has(record)
+        owed.retain(other => other != record)
+      }
+
+      expect page.is_over == owed.is_empty()
+      if page.is_over { model.walk = none }
+    } else {
+      expect map.next_page(limit) fails :not_open
+    }
+    :stop_walk => {
+      map.stop_walk()
+      model.walk = none
+    }
   }
 }
 
@@ -309,6 +350,11 @@ test "it completes exactly when the model would" (start: Map<Name, Account>, ste
     take_step(edit map, edit model, :keep_only(model.landed_on(number)[0]))
   }
 
+  while model.walk is not none {
+    expect_same_answers(edit map, model)
+    take_step(edit map, edit model, :next_page(2))
+  }
+
   expect map.finish()
     == Map.of(model.rows, row => (model.new_key(row.name) else never, row.account))
 }
@@ -319,6 +365,61 @@ test "an assigned key lasts exactly as long as the model's" (steps: List<Step>) 
   start = Map.of([Name.ann, Name.bo, Name.cy], name => (name, Account { number: 0, balance: 0 }))
   rulings: List<Step> = [:convert(3), :assign_key(:ann, 1), :assign_key(:bo, 2)]
   _ = after_steps(start, rulings + steps)
+}
+
+// Steps that are drawn freely seldom see a walk through, so this does, from a start that has every
+// kind of entry. It may be abandoned before the walk begins or at any point after.
+test "a walk gives what the model had when it began" (
+  before: List<Step>,
+  during: List<Step>,
+  abandon_at: u8?,
+) {
+  start = Map.of(Name.all, name => (name, Account { number: 0, balance: u8(Int(name)) }))
+  rulings: List<Step> = [
+    :touch(:ann),
+    :touch(:bo),
+    :touch(:cy),
+    :touch(:di),
+    :assign_key(:ann, 1),
+    :assign_key(:bo, 2),
+  ]
+  var (map, model) = after_steps(start, rulings + before + [:stop_walk])
+  for at, step in [Step.begin_walk] + during.filter(step => step is not :stop_walk) {
+    if abandon_at is some(first) and at >= first and map.size() - map.progress().unconverted > 1 {
+      expect map.abandon(1) is none
+      model.is_abandoned = true
+    }
+
+    take_step(edit map, edit model, step)
+    expect_same_answers(edit map, model)
+  }
+
+  while model.walk is not none { take_step(edit map, edit model, :next_page(1)) }
+}
+
+test "started again from a walk, each entry lands where it did or would have" (
+  start: Map<Name, Account>,
+  before: List<Step>,
+  first_batch: Limit,
+  after: List<Step>,
+) {
+  var (map, model) = after_steps(start, before + [:stop_walk, :begin_walk])
+  records = map.next_page(Name.all.size).records
+  var again = Accounts.new(Map.of(records, record => (record.old_key, record.value)), number_of)
+  again.convert(first_batch)
+  for record in records {
+    if record.assigned_key is some(key) { again.reinstate(record.old_key, key) }
+  }
+
+  // The first change's model now describes the second, down to when each assignment ends.
+  again.convert(records.size)
+  for name in Name.all { model.touch(name) }
+  model.walk = none
+  expect_same_answers(edit again, model)
+  for step in after {
+    take_step(edit again, edit model, step)
+    expect_same_answers(edit again, model)
+  }
 }
 
 test "it can be abandoned at any point, and used meanwhile" (
