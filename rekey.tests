@@ -177,6 +177,11 @@ test "values needn't be copyable" {
   expect map.put("ann", Session { number: 1 }) is none
   expect map.put("anne", Session { number: 1 }) is none
   expect map.remove("ann")?.number == 1 and map.get_by_new(1)?.number == 1
+
+  map.reinstate("anne", 2)
+  map.stop_walk()
+  expect map.update("anne", (edit session) => session.number = 1)
+  expect map.finish().get(2)?.number == 1
 }
 
 fn three_who_collide() -> Accounts {

@@ -5,7 +5,7 @@
 // tests/memory.tests check for long pauses by counts that don't.
 
 import random
-import rekey { ChangingMap }
+import rekey { ChangingMap, Page, Record }
 
 const batch = 1000
 
@@ -108,6 +108,50 @@ fn rule_and_finish(size: Size) {
   }
 }
 
+// Between pages, a batch converts and money moves between accounts. The records start a new change.
+fn walk_and_start_again(size: Size) {
+  var accounts = begin(size, own_number), rng = random.new(1)
+  accounts.convert(size / 2)
+  for number in 0..size by 10 { accounts.reinstate(name_of(number), -1 - number) }
+
+  time("begin a walk", () => {
+    accounts.begin_walk()
+    false
+  })
+
+  var records = List<Record<Text, Int, Account>>()
+  records.reserve(size)
+  time("page, batch and 100 writes", () => {
+    Page { records: given, is_over } = accounts.next_page(batch)
+    records.append(given)
+    accounts.convert(batch)
+    for amount in List.filled_by(100, at => if at % 2 == 0 { 1 } else { -1 }) {
+      _ = accounts.update(name_of(rng.below(size)), (edit account) => account.balance += amount)
+    }
+
+    not is_over
+  })
+
+  accounts.begin_walk()
+  time("page of {batch} alone", () => not accounts.next_page(batch).is_over)
+
+  if records.size != size or records.any(record => record.value.balance != 0) {
+    panic("a walk lost or doubled an entry, or showed a later write")
+  }
+
+  var again = Accounts.new(Map.of(records, record => (record.old_key, record.value)), own_number)
+  for record in records {
+    if record.assigned_key is some(key) { again.reinstate(record.old_key, key) }
+  }
+
+  again.convert(size)
+  by_number = again.finish()
+  for number in 0..size {
+    key = if number % 10 == 0 { -1 - number } else { number }
+    if by_number.get(key)?.number != number { panic("an entry didn't get its key back") }
+  }
+}
+
 fn convert_and_abandon(size: Size, take new_key_for: fn(Text, Account) -> Int) {
   var accounts = begin(size, new_key_for), by_name: Map<Text, Account>? = none
   convert_all(edit accounts)
@@ -133,6 +177,8 @@ fn main() {
   use_and_finish(size)
   Console.print("\nRuling when the entries collide in pairs")
   rule_and_finish(size)
+  Console.print("\nWalking a change that's in use, and starting it again")
+  walk_and_start_again(size)
   Console.print("\nAbandoning at the last moment")
   convert_and_abandon(size, own_number)
   Console.print("\nAbandoning when every entry has landed on one key")

@@ -1,6 +1,7 @@
 // Copying a map, rebuilding it and growing one of its tables each make the caller wait for every
 // entry. They all ask for memory too, and unlike time that can be counted exactly.
 
+import rekey { ChangingMap }
 import runtime
 import sim
 import tasks
@@ -47,6 +48,70 @@ test "abandoning moves entries back into the room that they left, and hands that
   expect by_old == plain_map(size)
 }
 
+test "beginning a walk asks for no memory, and each page only for its own records" {
+  var map = begin(size)
+  map.convert(size / 2)
+  expect sim.bytes_allocated(() => map.begin_walk()) == 0
+
+  first = sim.bytes_allocated(() => _ = map.next_page(10))
+  expect first < 2000
+  for _ in 1..size / 10 {
+    expect sim.bytes_allocated(() => _ = map.next_page(10)) == first
+  }
+}
+
+// A value this large dwarfs the tables, so the bytes that are asked for count its copies.
+const file_size = 100_000
+
+type Files = ChangingMap<Int, Int, List<u8>>
+
+fn in_pairs(old_key: Int, _contents: List<u8>) -> Int { old_key / 2 }
+
+fn eight_files_in_a_walk() -> Files {
+  by_old = Map.of(List.filled_by(8, key => key), key => (key, List.filled(file_size, u8(0))))
+  var files = Files.new(by_old, in_pairs)
+  expect copies(() => files.begin_walk()) == 0
+  files
+}
+
+fn copies<E>(work: fn() fails E) -> Int fails E { sim.bytes_allocated(work) / file_size }
+
+test "a call that only moves entries copies no value for a walk" {
+  var files = eight_files_in_a_walk()
+  expect copies(() => {
+    files.touch(0)
+    files.reinstate(2, 0)
+    files.convert(8)
+    files.assign_key(4, 9)
+    expect files.update_by_new(0, (edit contents) => contents[0] = 1) fails :collision
+    expect files.abandon(7) is none
+  }) == 0
+
+  expect copies(() => _ = files.next_page(8)) == 8
+}
+
+test "a walk copies each value once, at its first write or removal or else at its page" {
+  var files = eight_files_in_a_walk()
+  files.convert(8)
+  expect copies(() => {
+    for _ in 0..3 { expect files.update(0, (edit contents) => contents[0] += 1) }
+  }) == 1
+
+  expect copies(() => _ = files.put(1, [])) == 1
+  expect copies(() => _ = files.remove(2)) == 1
+  expect copies(() => _ = files.keep_only(4)) == 1
+  expect copies(() => _ = files.next_page(8)) == 4
+}
+
+test "a write copies nothing if the walk has given its entry, or never will" {
+  var files = eight_files_in_a_walk()
+  files.put(8, List.filled(file_size, u8(0)))
+  given = files.next_page(1).records[0].old_key
+  expect copies(() => {
+    for key in [given, 8] { expect files.update(key, (edit contents) => contents[0] = 1) }
+  }) == 0
+}
+
 // Returns how many bytes of the heap the change that `make` returns is holding.
 fn bytes_held<E: Copy>(make: fn() -> Numbers fails E) -> Int {
   // The runtime only counts what's left where there's a limit.
@@ -71,6 +136,40 @@ test "completing frees the table of old keys, even if the change itself is kept"
     var map = begin(size)
     map.convert(size)
     _ = map.finish()
+    map
+  }) == 0
+}
+
+fn churn(edit map: Numbers) {
+  map.convert(size / 2)
+  for key in 0..size by 3 { map.put(key, -key) }
+  for key in 1..size by 3 { map.remove(key) }
+  map.reinstate(2, 0)
+}
+
+test "a walk holds no memory once it's over or stopped" {
+  without_walk = bytes_held(() => {
+    var map = begin(size)
+    churn(edit map)
+    map
+  })
+
+  is_stopped = each(false, true)
+  expect bytes_held(() => {
+    var map = begin(size)
+    map.begin_walk()
+    churn(edit map)
+    if is_stopped { map.stop_walk() } else { expect map.next_page(size).is_over }
+    map
+  }) == without_walk
+}
+
+test "a walk is dropped when the map is handed back" {
+  expect bytes_held(() => {
+    var map = begin(size)
+    map.begin_walk()
+    churn(edit map)
+    while map.abandon(100) is none {}
     map
   }) == 0
 }
