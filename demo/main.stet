@@ -1,12 +1,13 @@
 // A bank moves from user names to account numbers while it keeps taking deposits. Ann has signed up
 // twice with one account, and Di was given Cy's number by mistake. A trial run comes first, and is
-// abandoned.
+// abandoned. Partway through the real one, the bank takes a backup and starts again from it.
 
-import rekey { ChangingMap }
+import rekey { ChangingMap, Record }
 
 data Account { number: Int, balance: Int }
 
 type Accounts = ChangingMap<Text, Int, Account>
+type Backup = List<Record<Text, Int, Account>>
 
 fn number_of(_name: Str, account: Account) -> Int { account.number }
 
@@ -36,6 +37,26 @@ fn trial_run(take by_name: Map<Text, Account>) -> Map<Text, Account> {
   loop {
     if accounts.abandon(2) is some(restored) { return restored }
   }
+}
+
+// A real program would write each page to a file, and serve requests between pages.
+fn back_up(edit accounts: Accounts) -> Backup {
+  var backup = Backup()
+  accounts.begin_walk()
+  loop {
+    page = accounts.next_page(2)
+    backup.extend(page.records)
+    if page.is_over { return backup }
+  }
+}
+
+fn start_again(backup: Backup) -> Accounts {
+  var accounts = Accounts.new(Map.of(backup, record => (record.old_key, record.value)), number_of)
+  for record in backup {
+    if record.assigned_key is some(number) { accounts.reinstate(record.old_key, number) }
+  }
+
+  accounts
 }
 
 fn main() {
@@ -75,10 +96,16 @@ fn main() {
     deposit(edit accounts, "ann", duplicate.balance)
   }
 
-  if not accounts.update("di", (edit account) => account.number = 104) {
-    panic("Di has an account")
-  }
+  accounts.assign_key("di", 104)
 
+  backup = back_up(edit accounts)
+  total = backup.sum(record => record.value.balance)
+  Console.print("The bank starts again from a backup of {backup.size} accounts, which hold {total}")
+  accounts = start_again(backup)
+  print_balance(accounts, 104)
+  while accounts.progress().unconverted > 0 { accounts.convert(2) }
+
+  Console.print("The change is complete")
   by_number = accounts.finish()
   for number in by_number.keys().sorted() {
     Console.print("  #{number} holds {by_number[number].balance}")

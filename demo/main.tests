@@ -8,5 +8,6 @@ test "the bank ends up with all its money under account numbers" {
   printed = stdout.out.utf8_lossy()
   expect printed.starts_with("A trial run gets to 1 of 5 converted, 4 set aside in 2 collisions")
   expect printed.contains("can't finish: 2 collisions still to resolve")
+  expect printed.contains("a backup of 4 accounts, which hold 185\n  #104 holds 30\n")
   expect printed.ends_with("  #101 holds 55\n  #102 holds 30\n  #103 holds 70\n  #104 holds 30\n")
 }
