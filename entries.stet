@@ -24,9 +24,22 @@ pub type Entries<Old: Key + Copy + Owned, New: Key + Copy + Owned, V: Owned> {
     @converted.old_key_of(new_key) is none and group.size >= 2
   }
 
+  // Each place that the roll relies on has an entry, which isn't on the roll a second time.
+  claim every place: Place {
+    if @roll.relies_on(place) { place.position < @size_of(place.table) }
+  }
+
+  claim every old_key: Old {
+    if @roll.is_pinned(old_key) {
+      @roll.ignores(:unconverted, @unconverted.position(old_key))
+        and @roll.ignores(:converted, @converted.position(old_key))
+        and @roll.ignores(:set_aside, @set_aside.position(old_key))
+    }
+  }
+
 pub fn Entries.new(take unconverted: Map<Old, V>) -> Entries<Old, New, V> {
   claim identical(result.unconverted, old unconverted)
-  claim result.converted.size() == 0 and result.set_aside.size() == 0
+  claim result.converted.size() == 0 and result.set_aside.size() == 0 and result.roll.size() == 0
 
   converted = Paired<Old, New, V>.new(unconverted.size)
   Entries { unconverted, converted, set_aside: SetAside.new(), roll: Roll.empty() }
@@ -52,15 +65,18 @@ pub fn Entries.add(edit self, take old_key: Old, take new_key: New, take value: 
   proved require @get(old_key) is none
   claim identical(@get(old old_key), some(old value)) and @new_key_of(old old_key) == old new_key
   claim @size() == (old self).size() + 1 and identical(@unconverted, old @unconverted)
-  claim @agrees_except(old self, old old_key)
+  claim @agrees_except(old self, old old_key) and @has_same_roll(old self)
 
   if @converted.old_key_of(new_key) is some(holder) {
     rival = copy holder
     @pin_for_removal(rival)
     rival_value = @converted.remove(rival) else never
+    prove not @roll.relies_on(Place { table: :set_aside, position: @set_aside.size() })
     @set_aside.add(rival, new_key, rival_value)
   }
 
+  prove not @roll.relies_on(Place { table: :converted, position: @converted.size() })
+  prove not @roll.relies_on(Place { table: :set_aside, position: @set_aside.size() })
   if @set_aside.group(new_key) is none {
     @converted.add(old_key, new_key, value)
   } else {
@@ -72,8 +88,9 @@ pub fn Entries.add_unconverted(edit self, take old_key: Old, take value: V) {
   proved require @get(old_key) is none
   claim identical(@get(old old_key), some(old value)) and @new_key_of(old old_key) is none
   claim @size() == (old self).size() + 1 and @unconverted.size == old @unconverted.size + 1
-  claim @agrees_except(old self, old old_key)
+  claim @agrees_except(old self, old old_key) and @has_same_roll(old self)
 
+  prove not @roll.relies_on(Place { table: :unconverted, position: @unconverted.size })
   _ = @unconverted.put(old_key, value)
 }
 
@@ -82,7 +99,7 @@ pub fn Entries.remove(edit self, old_key: Old) -> V? {
   claim identical(result, (old self).get(old_key)) and @get(old_key) is none
   claim @size() == (old self).size() - Int(result is not none)
   claim @unconverted.size == old @unconverted.size - Int((old @unconverted).has(old_key))
-  claim @agrees_except(old self, old_key)
+  claim @agrees_except(old self, old_key) and @has_same_roll(old self)
 
   @pin_for_removal(old_key)
   if @unconverted.swap_remove(old_key) is some(value) { return value }
@@ -92,8 +109,9 @@ pub fn Entries.remove(edit self, old_key: Old) -> V? {
   removed = @set_aside.remove(old_key)
   if @set_aside.group(new_key) is some(group) and group.size == 1 {
     survivor = copy group.key_at(0)
-    pin_survivor(edit @roll, @set_aside, survivor)
+    prove (old self).only_rival_of(old_key) == survivor
     survivor_value = @set_aside.remove(survivor) else never
+    prove not @roll.relies_on(Place { table: :converted, position: @converted.size() })
     @converted.add(survivor, new_key, survivor_value)
   }
 
@@ -106,7 +124,7 @@ pub fn Entries.move_to(edit self, take old_key: Old, take new_key: New) {
   claim identical(@get(old old_key), (old self).get(old old_key))
   claim @new_key_of(old old_key) == old new_key and @size() == (old self).size()
   claim @unconverted.size == old @unconverted.size - Int((old @unconverted).has(old old_key))
-  claim @agrees_except(old self, old old_key)
+  claim @agrees_except(old self, old old_key) and @has_same_roll(old self)
 
   if @new_key_of(old_key) is some(current) and current == new_key { return }
   value = @remove(old_key) else never
@@ -118,6 +136,7 @@ pub fn Entries.unconvert_one(edit self) {
   proved require @unconverted.size < @size()
   claim @size() == (old self).size() and @unconverted.size == old @unconverted.size + 1
   claim every old_key: Old { identical(@get(old_key), (old self).get(old_key)) }
+  claim @has_same_roll(old self)
 
   old_key = copy (@converted.last_key() else @set_aside.last_key() else never)
   value = @remove(old_key) else never
@@ -127,6 +146,9 @@ pub fn Entries.unconvert_one(edit self) {
 // Puts the key of every entry on the roll. Each stays there until it's called, wherever its entry
 // moves and even if it's removed.
 pub fn Entries.begin_roll(edit self) {
+  claim @roll.size() == @size()
+  claim every old_key: Old { @is_on_roll(old_key) == (@get(old_key) is not none) }
+
   @roll = Roll.new(@unconverted.size, @converted.size(), @set_aside.size())
 }
 
@@ -139,6 +161,10 @@ pub fn Entries.is_on_roll(self, old_key: Old) -> Bool {
 // Takes a key off the roll, and returns it.
 pub fn Entries.call_next(edit self) -> Old {
   proved require @roll.size() > 0
+  claim @roll.size() == old @roll.size() - 1 and (old self).is_on_roll(result)
+  claim every old_key: Old {
+    @is_on_roll(old_key) == (old_key != result and (old self).is_on_roll(old_key))
+  }
 
   (place, pinned) = @roll.pop()
   pinned else copy @key_at(place)
@@ -146,25 +172,45 @@ pub fn Entries.call_next(edit self) -> Old {
 
 // Call this before an entry leaves its table, whose last entry will then move into the gap.
 fn Entries.pin_for_removal(edit self, old_key: Old) {
+  claim @has_same_roll(old self)
+  claim if @place_of(old_key) is some(place) {
+    not @roll.relies_on(place) and not @roll.relies_on(@place_from_end(place.table, 1))
+  }
+
+  claim if @only_rival_of(old_key) is some(rival) and @place_of(rival) is some(place) {
+    not @roll.relies_on(place) and not @roll.relies_on(@place_from_end(:set_aside, 2))
+  }
+
   if @roll.size() == 0 { return }
   place = @place_of(old_key) else return
-  last = Place { ..place, position: @size_of(place.table) - 1 }
-  @roll.pin(place, old_key)
-  @roll.pin(last, @key_at(last))
+  @pin(place)
+  @pin(@place_from_end(place.table, 1))
+
+  // That may end a collision, and then a second entry leaves the table.
+  rival = @only_rival_of(old_key) else return
+  @pin(@place_of(rival) else never)
+  @pin(@place_from_end(:set_aside, 2))
 }
 
-// Does the same for an entry that's alone in its group. That breaks a claim of Entries, so this
-// can't be a method.
-fn pin_survivor<Old: Key + Copy + Owned, New: Key + Copy + Owned, V: Owned>(
-  edit roll: Roll<Old>,
-  set_aside: SetAside<Old, New, V>,
-  survivor: Old,
-) {
-  if roll.size() == 0 { return }
-  position = set_aside.position(survivor) else never
-  last = set_aside.size() - 1
-  roll.pin(Place { table: :set_aside, position }, survivor)
-  roll.pin(Place { table: :set_aside, position: last }, set_aside.key_at(last))
+fn Entries.pin(edit self, place: Place) {
+  proved require place.position < @size_of(place.table)
+  claim @has_same_roll(old self)
+  claim every other: Place {
+    @roll.relies_on(other) == (other != place and (old @roll).relies_on(other))
+  }
+
+  @roll.pin(place, @key_at(place))
+}
+
+// If an entry collides with just one other, returns that one's old key.
+fn Entries.only_rival_of(self, old_key: Old) -> read Old? {
+  group = try @set_aside.group(try @set_aside.new_key_of(old_key))
+  if group.size != 2 { return none }
+  group.key_at(if group.key_at(0) == old_key { 1 } else { 0 })
+}
+
+fn Entries.place_from_end(self, table: Table, distance: Size) -> Place {
+  Place { table, position: @size_of(table) - distance }
 }
 
 fn Entries.place_of(self, old_key: Old) -> Place? {
@@ -215,4 +261,9 @@ pub spec fn Entries.agrees_except(self, before: Entries<Old, New, V>, old_key: O
       or (identical(@get(other), before.get(other))
         and @new_key_of(other) == before.new_key_of(other))
   }
+}
+
+pub spec fn Entries.has_same_roll(self, before: Entries<Old, New, V>) -> Bool {
+  @roll.size() == before.roll.size()
+    and every old_key: Old { @is_on_roll(old_key) == before.is_on_roll(old_key) }
 }

@@ -59,6 +59,10 @@ pub fn Paired.add(edit self, take old_key: Old, take new_key: New, take value: V
     other == old new_key or @old_key_of(other) == (old self).old_key_of(other)
   }
 
+  claim @position(old old_key) == (old self).size() and every other: Old {
+    other == old old_key or @position(other) == (old self).position(other)
+  }
+
   @old_keys.put(old_key)
   _ = @by_new.put(new_key, value)
 }
@@ -78,6 +82,17 @@ pub fn Paired.remove(edit self, old_key: Old) -> V? {
     } else {
       @old_key_of(new_key) == (old self).old_key_of(new_key)
     }
+  }
+
+  // Only the last entry moves, and it fills the gap.
+  claim every other: Old {
+    other == old_key
+      or @position(other)
+        == if result is not none and (old self).position(other) == @size() {
+          (old self).position(old_key)
+        } else {
+          (old self).position(other)
+        }
   }
 
   new_key = copy try @new_key_of(old_key)

@@ -149,6 +149,9 @@ pub type Call =
   | keep_only(Text)
   | assign_key(Text, Int)
   | reinstate(Text, Int)
+  | begin_walk
+  | next_page(Size)
+  | stop_walk
   | finish
   | abandon(Size)
 
@@ -175,6 +178,9 @@ pub fn make_call(edit map: Numbered, call: Call) {
     :keep_only(name) => _ = map.keep_only(name)
     :assign_key(name, number) => map.assign_key(name, number)
     :reinstate(name, number) => map.reinstate(name, number)
+    :begin_walk => map.begin_walk()
+    :next_page(limit) => _ = map.next_page(limit)
+    :stop_walk => map.stop_walk()
     :finish => _ = map.finish()
     :abandon(limit) => _ = map.abandon(limit)
   }

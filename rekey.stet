@@ -12,7 +12,7 @@ import ./walk { Walk }
 pub type ChangingMap<Old: Key + Copy + Owned, New: Key + Copy + Owned, V: Owned> {
   scheme: Scheme<Old, New, V>,
   entries: Entries<Old, New, V>,
-  walk: Walk<Old, New, V>? = none,
+  walk: Walk<Old, New, V>,
   pub readonly stage: Stage = :changing,
 }
   // No entry is left under a stale key.
@@ -78,6 +78,17 @@ pub type ChangingMap<Old: Key + Copy + Owned, New: Key + Copy + Owned, V: Owned>
   // An assigned key doesn't outlast its reason, whichever call does the writing.
   claim every pub method {
     if @stage is :changing { @follows_the_function(old self) }
+  }
+
+  // A walk has a value for each record that it has yet to give.
+  claim @walk.is_open or @entries.roll.size() == 0
+  claim every old_key: Old {
+    if @entries.is_on_roll(old_key) { @owed_value(old_key) is not none }
+  }
+
+  // Whatever is done between pages, a walk has the same records left to give.
+  claim every pub method except [begin_walk, next_page, stop_walk] {
+    @stage is :ended or @has_same_walk(old self)
   }
 
 // A change has ended once it has handed its entries over as a plain Map. Using it after that is a
@@ -194,12 +205,13 @@ pub fn ChangingMap.new(
   claim result.stage is :changing and result.size() == (old map).size
   claim identical(result.scheme.new_key_for, some(old new_key_for))
     and result.scheme.assigned.is_empty()
+  claim not result.is_walking()
   claim every old_key: Old {
     identical(result.peek(old_key), (old map).get(old_key))
       and result.is_unconverted(old_key) == (old map).has(old_key)
   }
 
-  ChangingMap { scheme: Scheme { new_key_for }, entries: Entries.new(map) }
+  ChangingMap { scheme: Scheme { new_key_for }, entries: Entries.new(map), walk: Walk.closed() }
 }
 
 pub fn ChangingMap.size(self) -> Int {
@@ -613,9 +625,20 @@ pub fn ChangingMap.reinstate(edit self, take old_key: Old, take new_key: New) fa
 // them later shows in its pages.
 pub fn ChangingMap.begin_walk<Old, New, V: Owned + Copy>(edit self) fails WalkRefusal {
   require @stage is not :ended
+  claim succeeds != (old self).is_walking() and (succeeds or fails :already_open)
+  claim if fails { identical(self, old self) } else { @is_walking() and @records_left() == @size() }
+  claim @only_walked(old self)
 
-  if @walk is not none { fail :already_open }
-  @walk = Walk.new(shows_assigned_keys: @stage is :changing)
+  // It owes a record for each entry as it stands, and no others.
+  claim every old_key: Old {
+    if succeeds {
+      identical(@owed_value(old_key), @peek(old_key))
+        and @owed_key(old_key) == @assigned_key_of(old_key)
+    }
+  }
+
+  if @walk.is_open { fail :already_open }
+  @walk = Walk.open(shows_assigned_keys: @stage is :changing)
   @entries.begin_roll()
 }
 
@@ -623,10 +646,25 @@ pub fn ChangingMap.begin_walk<Old, New, V: Owned + Copy>(edit self) fails WalkRe
 pub fn ChangingMap.next_page<Old, New, V: Owned + Copy>(edit self, limit: Size) -> Page<Old, New, V>
     fails WalkRefusal {
   require @stage is not :ended
+  claim succeeds == (old self).is_walking() and (succeeds or fails :not_open)
+  claim if fails { identical(self, old self) } else { @gave(old self, result.records) }
+  claim @only_walked(old self)
 
-  if @walk is none { fail :not_open }
+  // Each page takes a walk that much nearer to its end, where it owes nothing.
+  claim if succeeds {
+    result.records.size == min(limit, (old self).records_left())
+      and result.is_over == (@records_left() == 0)
+      and result.is_over != @is_walking()
+  }
+
+  if not @walk.is_open { fail :not_open }
   var records = List<Record<Old, New, V>>()
-  for _ in 0..min(limit, @entries.roll.size()) { records.push(@next_record()) }
+  for done in 0..min(limit, @entries.roll.size()) {
+    invariant records.size == done and @is_walking() and @only_walked(old self)
+    invariant @gave(old self, records)
+
+    records.push(@next_record())
+  }
 
   is_over = @entries.roll.size() == 0
   if is_over { @stop_walk() }
@@ -636,8 +674,9 @@ pub fn ChangingMap.next_page<Old, New, V: Owned + Copy>(edit self, limit: Size) 
 // Closes the walk, if one is open, and frees all that it held.
 pub fn ChangingMap.stop_walk(edit self) {
   require @stage is not :ended
+  claim not @is_walking() and @only_walked(old self)
 
-  @walk = none
+  @walk = Walk.closed()
   @entries.clear_roll()
 }
 
@@ -645,7 +684,7 @@ pub fn ChangingMap.stop_walk(edit self) {
 // changes nothing.
 pub fn ChangingMap.finish(edit self) -> Map<New, V> fails Unfinished {
   require @stage is not :ended
-  claim succeeds == (old self).is_ready_to_finish()
+  claim succeeds == ((old self).is_ready_to_finish() and not (old self).is_walking())
   claim if fails {
     identical(self, old self)
   } else {
@@ -660,6 +699,8 @@ pub fn ChangingMap.finish(edit self) -> Map<New, V> fails Unfinished {
       and count == (old self).progress().unconverted
       and every new_key: New { not (old self).is_contested(new_key) }
   }
+
+  claim (fails :walk_open) == ((old self).is_ready_to_finish() and (old self).is_walking())
 
   // No entry is lost or overwritten, and none appears from nowhere.
   claim every old_key: Old {
@@ -686,7 +727,7 @@ pub fn ChangingMap.finish(edit self) -> Map<New, V> fails Unfinished {
   progress = @progress()
   if progress.collisions > 0 { fail :collisions(progress.collisions) }
   if progress.unconverted > 0 { fail :unconverted(progress.unconverted) }
-  if @walk is not none { fail :walk_open }
+  if @walk.is_open { fail :walk_open }
 
   @end().into_converted()
 }
@@ -724,7 +765,7 @@ pub fn ChangingMap.abandon(edit self, limit: Size) -> Map<Old, V>? {
 fn ChangingMap.end(edit self) -> Entries<Old, New, V> {
   @stage = :ended
   @scheme = Scheme { new_key_for: none }
-  @walk = none
+  @walk = Walk.closed()
   replace(edit @entries, Entries.new(Map()))
 }
 
@@ -732,8 +773,8 @@ fn ChangingMap.end(edit self) -> Entries<Old, New, V> {
 fn ChangingMap.assign(edit self, take old_key: Old, take new_key: New) {
   proved require @stage is :changing and @entries.get(old_key) is not none
 
-  if edit @walk is some(walk) and @entries.is_on_roll(old_key) {
-    walk.save_assigned_key(old_key, @scheme.assigned_key(old_key))
+  if @walk.is_open and @entries.is_on_roll(old_key) {
+    @walk.save_assigned_key(old_key, @scheme.assigned_key(old_key))
   }
 
   @scheme.assign(old_key, @entries.get(old_key) else never, new_key)
@@ -742,18 +783,25 @@ fn ChangingMap.assign(edit self, take old_key: Old, take new_key: New) {
 
 // Call this before writing or removing an entry, in case a walk has yet to give it.
 fn ChangingMap.save_for_walk(edit self, old_key: Old) {
-  edit walk = @walk else return
+  claim @only_walked(old self) and identical(@entries, old @entries) and @has_same_walk(old self)
+  claim if @entries.is_on_roll(old_key) { @walk.saved_value(old_key) is not none }
+
+  if not @walk.is_open { return }
   if @entries.is_on_roll(old_key) and @entries.get(old_key) is some(value) {
-    walk.save(old_key, value, @scheme.assigned_key(old_key))
+    @walk.save(old_key, value, @scheme.assigned_key(old_key))
   }
 }
 
 fn ChangingMap.next_record<Old, New, V: Owned + Copy>(edit self) -> Record<Old, New, V> {
   proved require @entries.roll.size() > 0
+  claim @is_walking()
+    and @only_walked(old self)
+    and @records_left() == (old self).records_left() - 1
+  claim (old self).owes(result) and @owed_value(result.old_key) is none
+  claim every other: Old { other == result.old_key or @owes_the_same(old self, other) }
 
-  edit walk = @walk else never
   old_key = @entries.call_next()
-  (saved, assigned_key) = walk.release(old_key, @scheme.assigned_key(old_key))
+  (saved, assigned_key) = @walk.release(old_key, @scheme.assigned_key(old_key))
   value = saved else copy (@entries.get(old_key) else never)
   Record { old_key, value, assigned_key }
 }
@@ -873,4 +921,72 @@ pub spec fn ChangingMap.only_wrote(self, before: ChangingMap<Old, New, V>, old_k
   @entries.agrees_except(before.entries, old_key)
     and (identical(@scheme, before.scheme) or @own_key_of(old_key) != before.own_key_of(old_key))
     and (@stage is :abandoning or not @is_unconverted(old_key))
+}
+
+pub spec fn ChangingMap.assigned_key_of(self, old_key: Old) -> New? {
+  if @stage is :changing { @scheme.assigned.get(old_key)?.new_key } else { none }
+}
+
+pub spec fn ChangingMap.is_walking(self) -> Bool { @walk.is_open }
+
+pub spec fn ChangingMap.records_left(self) -> Int { @entries.roll.size() }
+
+// The value in the record that the walk has yet to give for this key, if it has one.
+pub spec fn ChangingMap.owed_value(self, old_key: Old) -> V? {
+  if @entries.is_on_roll(old_key) {
+    @walk.saved_value(old_key) else @entries.get(old_key)
+  } else {
+    none
+  }
+}
+
+// The assigned key in that record.
+pub spec fn ChangingMap.owed_key(self, old_key: Old) -> New? {
+  if not @entries.is_on_roll(old_key) { return none }
+  @walk.shown_key(old_key, @scheme.assigned.get(old_key)?.new_key)
+}
+
+pub spec fn ChangingMap.owes(self, record: Record<Old, New, V>) -> Bool {
+  identical(@owed_value(record.old_key), some(record.value))
+    and @owed_key(record.old_key) == record.assigned_key
+}
+
+pub spec fn ChangingMap.owes_the_same(
+  self,
+  before: ChangingMap<Old, New, V>,
+  old_key: Old,
+) -> Bool {
+  identical(@owed_value(old_key), before.owed_value(old_key))
+    and @owed_key(old_key) == before.owed_key(old_key)
+}
+
+pub spec fn ChangingMap.has_same_walk(self, before: ChangingMap<Old, New, V>) -> Bool {
+  @is_walking() == before.is_walking()
+    and @records_left() == before.records_left()
+    and every old_key: Old { @owes_the_same(before, old_key) }
+}
+
+// The walk owed each of these records, no two are for one key, and it now owes just the rest.
+pub spec fn ChangingMap.gave(
+  self,
+  before: ChangingMap<Old, New, V>,
+  records: [Record<Old, New, V>],
+) -> Bool {
+  @records_left() == before.records_left() - records.size
+    and (every record in records { before.owes(record) and @owed_value(record.old_key) is none })
+    and (every i in 0..records.size {
+      every j in 0..i { records[i].old_key != records[j].old_key }
+    })
+    and every old_key: Old {
+      @owes_the_same(before, old_key) or any record in records { record.old_key == old_key }
+    }
+}
+
+// No entry has changed or moved, and nor has any ruling.
+pub spec fn ChangingMap.only_walked(self, before: ChangingMap<Old, New, V>) -> Bool {
+  @stage == before.stage
+    and identical(@scheme, before.scheme)
+    and identical(@entries.unconverted, before.entries.unconverted)
+    and identical(@entries.converted, before.entries.converted)
+    and identical(@entries.set_aside, before.entries.set_aside)
 }

@@ -17,6 +17,9 @@ pub type Roll<Old: Key + Copy + Owned> {
   set_aside: Size,
   pinned: Paired<Old, Place, ()>,
 }
+  claim every old_key: Old {
+    if @pinned.new_key_of(old_key) is some(place) { place.position < @left_in(place.table) }
+  }
 
 pub fn Roll.new(unconverted: Size, converted: Size, set_aside: Size) -> Roll<Old> {
   Roll { unconverted, converted, set_aside, pinned: Paired.new(0) }
@@ -35,12 +38,33 @@ pub fn Roll.relies_on(self, place: Place) -> Bool {
 
 // Remembers the key that's in a place, if the roll needs it, so that it can move.
 pub fn Roll.pin(edit self, place: Place, old_key: Old) {
+  proved require not (@relies_on(place) and @is_pinned(old_key))
+  claim @size() == (old self).size()
+  claim every other: Place {
+    @relies_on(other) == (other != place and (old self).relies_on(other))
+  }
+
+  claim every other: Old {
+    @is_pinned(other)
+      == ((old self).is_pinned(other) or (other == old_key and (old self).relies_on(place)))
+  }
+
   if @relies_on(place) { @pinned.add(old_key, place, ()) }
 }
 
 // Takes a place off the roll, and returns it with the key that was pinned to it, if any.
 pub fn Roll.pop(edit self) -> (Place, Old?) {
   proved require @size() > 0
+  claim @size() == (old self).size() - 1
+  claim (old self).relies_on(result.0) == (result.1 is none)
+  claim if result.1 is some(old_key) { (old self).is_pinned(old_key) }
+  claim every place: Place {
+    @relies_on(place) == (place != result.0 and (old self).relies_on(place))
+  }
+
+  claim every old_key: Old {
+    @is_pinned(old_key) == (result.1 != old_key and (old self).is_pinned(old_key))
+  }
 
   // Batches also work from the ends of the tables, so they often move what's been called already.
   place = if @unconverted > 0 {
@@ -65,4 +89,9 @@ fn Roll.left_in(self, table: Table) -> Size {
     :converted => @converted
     :set_aside => @set_aside
   }
+}
+
+pub spec fn Roll.ignores(self, table: Table, position: Size?) -> Bool {
+  at = position else return true
+  not @relies_on(Place { table, position: at })
 }

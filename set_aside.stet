@@ -50,6 +50,10 @@ pub fn SetAside.add(edit self, take old_key: Old, take new_key: New, take value:
     @group_size(other) == (old self).group_size(other) + Int(other == old new_key)
   }
 
+  claim @position(old old_key) == (old self).size() and every other: Old {
+    other == old old_key or @position(other) == (old self).position(other)
+  }
+
   @groups.get_or_insert(new_key, Set()).add(old_key)
   _ = @entries.put(old_key, Waiting { new_key, value })
 }
@@ -65,6 +69,17 @@ pub fn SetAside.remove(edit self, old_key: Old) -> V? {
 
   claim every key: New {
     @group_size(key) == (old self).group_size(key) - Int((old self).new_key_of(old_key) == key)
+  }
+
+  // Only the last entry moves, and it fills the gap.
+  claim every other: Old {
+    other == old_key
+      or @position(other)
+        == if result is not none and (old self).position(other) == @size() {
+          (old self).position(old_key)
+        } else {
+          (old self).position(other)
+        }
   }
 
   Waiting { new_key, value } = try @entries.swap_remove(old_key)

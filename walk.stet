@@ -3,18 +3,35 @@
 // If only an entry's assigned key has changed, its value stays in the map, and is none here.
 data Saved<New, V> { value: V?, assigned_key: New? }
 
+// A proof about a stored function covers each one of its type that the program stores. This private
+// result keeps an importer's functions out of that.
+data Copied<V> { value: V? }
+
 pub type Walk<Old: Key + Copy + Owned, New: Key + Copy + Owned, V: Owned> {
+  pub readonly is_open: Bool,
+
   // The calls that write can't copy a value themselves, since they also serve values that can't be.
-  copy_value: fn(V) -> V,
+  copy_value: fn(V) -> Copied<V>,
   shows_assigned_keys: Bool,
   saved: Map<Old, Saved<New, V>>,
 }
+  claim every value: V {
+    if @is_open { identical(@copied(value), some(value)) }
+  }
 
-pub fn Walk.new<Old, New, V: Owned + Copy>(shows_assigned_keys: Bool) -> Walk<Old, New, V> {
-  Walk { copy_value: copy_of<V>, shows_assigned_keys, saved: Map() }
+// This stores a function that's never called. If none of its type were stored, an importer that
+// never walks couldn't prove that its writes don't panic.
+pub fn Walk.closed() -> Walk<Old, New, V> {
+  Walk { is_open: false, copy_value: no_copy<V>, shows_assigned_keys: false, saved: Map() }
 }
 
-fn copy_of<V: Owned + Copy>(value: V) -> V { copy value }
+pub fn Walk.open<Old, New, V: Owned + Copy>(shows_assigned_keys: Bool) -> Walk<Old, New, V> {
+  Walk { is_open: true, copy_value: copy_of<V>, shows_assigned_keys, saved: Map() }
+}
+
+fn no_copy<V: Owned>(_value: V) -> Copied<V> { Copied { value: none } }
+
+fn copy_of<V: Owned + Copy>(value: V) -> Copied<V> { Copied { value: copy value } }
 
 // Keeps an entry's assigned key, unless an earlier call has.
 pub fn Walk.save_assigned_key(edit self, old_key: Old, take assigned_key: New?) {
@@ -24,7 +41,9 @@ pub fn Walk.save_assigned_key(edit self, old_key: Old, take assigned_key: New?) 
 // Keeps a copy of an entry's value, and its assigned key, unless an earlier call has.
 pub fn Walk.save(edit self, old_key: Old, value: V, take assigned_key: New?) {
   edit saved = @saved.get_or_insert(old_key, Saved { value: none, assigned_key })
-  if saved.value is none { saved.value = @copy_value(value) }
+  if saved.value is not none { return }
+  copied = @copy_value(value)
+  saved.value = take copied.value
 }
 
 // Given an entry's assigned key as it is now, returns its saved value, if any, and the assigned key
@@ -33,4 +52,17 @@ pub fn Walk.release(edit self, old_key: Old, take assigned_now: New?) -> (V?, Ne
   saved = @saved.swap_remove(old_key) else Saved<New, V> { value: none, assigned_key: assigned_now }
   Saved { value, assigned_key } = take saved
   (value, if @shows_assigned_keys { assigned_key } else { none })
+}
+
+pub spec fn Walk.saved_value(self, old_key: Old) -> V? { (try @saved.get(old_key)).value }
+
+// Given an entry's assigned key as it is now, returns the one that the walk will show.
+pub spec fn Walk.shown_key(self, old_key: Old, assigned_now: New?) -> New? {
+  if not @shows_assigned_keys { return none }
+  if @saved.get(old_key) is some(saved) { saved.assigned_key } else { assigned_now }
+}
+
+spec fn Walk.copied(self, value: V) -> V? {
+  copy_value = @copy_value
+  copy_value(value).value
 }
