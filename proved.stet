@@ -4,7 +4,7 @@
 // The claims that no call panics are here because `must only panic explicitly` in rekey.stet would
 // stop an importer's release, which doesn't prove the claims that rule the panics out.
 
-import ./rekey { ChangingMap, ClosureFailure, NoAnswer }
+import ./rekey { ChangingMap, ClosureFailure, NoAnswer, Record }
 
 pub type Numbered = ChangingMap<Text, Int, Int>
 
@@ -141,7 +141,9 @@ pub type Call =
   | new_key_of(Text)
   | get_by_new(Int)
   | old_key_of(Int)
+  | put(Text, Int)
   | update(Text, Int)
+  | update_by_new(Int, Int)
   | remove(Text)
   | remove_by_new(Int)
   | collisions(Size)
@@ -159,6 +161,9 @@ pub type Call =
 pub fn make_call(edit map: Numbered, call: Call) {
   require map.stage is not :ended
   claim never panics
+  claim if (old map).is_walking() and call is not (:next_page(_) | :stop_walk) {
+    map.stage is :ended or map.has_same_walk(old map)
+  }
 
   match call {
     :size => _ = map.size()
@@ -170,7 +175,9 @@ pub fn make_call(edit map: Numbered, call: Call) {
     :new_key_of(name) => _ = map.new_key_of(name)
     :get_by_new(number) => _ = map.get_by_new(number)
     :old_key_of(number) => _ = map.old_key_of(number)
+    :put(name, value) => _ = map.put(name, value)
     :update(name, value) => _ = map.update(name, (edit stored) => stored = value)
+    :update_by_new(number, value) => _ = map.update_by_new(number, (edit stored) => stored = value)
     :remove(name) => _ = map.remove(name)
     :remove_by_new(number) => _ = map.remove_by_new(number)
     :collisions(limit) => _ = map.collisions(limit)
@@ -184,6 +191,101 @@ pub fn make_call(edit map: Numbered, call: Call) {
     :finish => _ = map.finish()
     :abandon(limit) => _ = map.abandon(limit)
   }
+}
+
+pub type Backup = List<Record<Text, Int, Int>>
+
+// Begins a walk and makes any calls at all. If a page ends the walk, returns all that it gave.
+pub fn whole_walk(edit map: Numbered, calls: [Call]) -> Backup? {
+  require map.stage is not :ended
+  claim if succeeds and result is some(backup) { is_backup_of(backup, old map) }
+
+  map.begin_walk()
+  spec start = map
+  var backup = Backup()
+  for call in calls {
+    invariant map.stage is not :ended and map.is_walking() and map.gave(start, backup)
+
+    match call {
+      :next_page(limit) => {
+        page = map.next_page(limit)
+        backup.extend(page.records)
+        if page.is_over { return backup }
+      }
+      :stop_walk => return none
+      else => make_call(edit map, call) catch _ {}
+    }
+
+    if map.stage is :ended { return none }
+  }
+
+  none
+}
+
+// Starts again from a backup of `original`, with the same function, and converts everything. Each
+// entry is then under the key that it had, or would have converted to.
+pub fn start_again(
+  original: Numbered,
+  backup: Backup,
+  take numbers: Map<(Text, Int), Int>,
+) -> Numbered {
+  proved require original.stage is :changing and is_backup_of(backup, original)
+  proved require every name: Text {
+    if original.peek(name) is some(value) {
+      original.own_key_of(name) == from_table(name, value, numbers)
+    }
+  }
+
+  claim succeeds and result.stage is :changing and every name: Text {
+    result.peek(name) == original.peek(name)
+      and result.assigned_key_of(name) == original.assigned_key_of(name)
+      and result.new_key_of(name) == (original.new_key_of(name) else original.own_key_of(name))
+  }
+
+  var plain = Map<Text, Int>()
+  for at, record in backup {
+    invariant every name, value in plain { original.peek(name) == value }
+    invariant every i in 0..at { plain.has(backup[i].old_key) }
+
+    plain[record.old_key] = record.value
+  }
+
+  var map = begin(plain, numbers)
+  for at, record in backup {
+    invariant map.stage is :changing and every name: Text {
+      map.peek(name) == original.peek(name) and map.own_key_of(name) == original.own_key_of(name)
+    }
+
+    invariant every name: Text {
+      map.assigned_key_of(name) is none
+        or map.assigned_key_of(name) == original.assigned_key_of(name)
+    }
+
+    invariant every i in 0..at {
+      map.assigned_key_of(backup[i].old_key) == backup[i].assigned_key
+    }
+
+    if record.assigned_key is some(number) { map.reinstate(record.old_key, number) }
+  }
+
+  map.convert(map.progress().unconverted)
+  map
+}
+
+// There's exactly one record for each entry, with its value and assigned key, and no other record.
+spec fn is_backup_of(backup: [Record<Text, Int, Int>], map: Numbered) -> Bool {
+  map.stage is not :ended
+    and backup.size == map.size()
+    and (every record in backup {
+      map.peek(record.old_key) == record.value
+        and map.assigned_key_of(record.old_key) == record.assigned_key
+    })
+    and (every i in 0..backup.size {
+      every j in 0..i { backup[i].old_key != backup[j].old_key }
+    })
+    and every name: Text {
+      map.peek(name) is none or any record in backup { record.old_key == name }
+    }
 }
 
 // The old key gives this value. So does the entry's new key, unless another entry has landed there

@@ -25,6 +25,11 @@ pub type ChangingMap<Old: Key + Copy + Owned, New: Key + Copy + Owned, V: Owned>
   // An assigned key doesn't outlive its entry.
   claim every old_key, _ in @scheme.assigned { @entries.get(old_key) is not none }
 
+  // Until the change is abandoned, an entry that has an assigned key is converted.
+  claim every old_key, _ in @scheme.assigned {
+    if @stage is :changing { not @entries.unconverted.has(old_key) }
+  }
+
   // The function still gives what it did when each key was assigned.
   claim every old_key: Old {
     if @stage is :changing and @scheme.assigned.get(old_key) is some(assignment) {
