@@ -152,6 +152,25 @@ fn walk_and_start_again(size: Size) {
   }
 }
 
+// This is the most that a walk can hold: every entry moves and is written before the first page.
+fn write_all_and_stop(size: Size) {
+  var accounts = begin(size, own_number), left = size
+  accounts.begin_walk()
+  time("update by old key", () => {
+    left -= 1
+    accounts.update(name_of(left), (edit account) => account.balance += 1) and left > 0
+  })
+
+  if accounts.next_page(batch).records.any(record => record.value.balance != 0) {
+    panic("a walk showed a later write")
+  }
+
+  time("stop the walk", () => {
+    accounts.stop_walk()
+    false
+  })
+}
+
 fn convert_and_abandon(size: Size, take new_key_for: fn(Text, Account) -> Int) {
   var accounts = begin(size, new_key_for), by_name: Map<Text, Account>? = none
   convert_all(edit accounts)
@@ -179,6 +198,8 @@ fn main() {
   rule_and_finish(size)
   Console.print("\nWalking a change that's in use, and starting it again")
   walk_and_start_again(size)
+  Console.print("\nWriting every entry while a walk waits")
+  write_all_and_stop(size)
   Console.print("\nAbandoning at the last moment")
   convert_and_abandon(size, own_number)
   Console.print("\nAbandoning when every entry has landed on one key")
