@@ -34,7 +34,7 @@ fn main() {
 }
 ```
 
-demo/main.stet is a longer example, which merges two entries and handles each kind of miss.
+demo/main.stet is a longer example, which merges two entries, handles each kind of miss and starts again from a backup.
 
 ## Calls
 | Call | What it does |
@@ -48,7 +48,9 @@ demo/main.stet is a longer example, which merges two entries and handles each ki
 | `collisions(limit)`, `colliding_on(new)` | List what's waiting for a ruling. |
 | `keep_only(old)` | Rules for one entry, and removes and returns its rivals. |
 | `assign_key(old, new)` | Rules that an entry gets a different new key. See below for how long that lasts. |
-| `finish()` | Drops the old keys, and returns a `Map` by new key. It fails while any collision or unconverted entry remains. |
+| `begin_walk()`, `next_page(limit)`, `stop_walk()` | List the entries in pages, as they stood when the walk began. |
+| `reinstate(old, new)` | Puts back an assigned key after a restart. |
+| `finish()` | Drops the old keys, and returns a `Map` by new key. It fails while any collision or unconverted entry remains, or else with `:walk_open` while a walk is open. |
 | `abandon(limit)` | Gives up for good, and moves a batch back. Call it until it returns a `Map` by old key. Old keys work meanwhile. |
 
 **A miss by new key** is `none` (or `false`) only when it's definite. Otherwise the call fails, with `:not_yet_known` while entries remain unconverted, `:collision` if several have landed on that key, or `:abandoned`.
@@ -57,7 +59,7 @@ demo/main.stet is a longer example, which merges two entries and handles each ki
 
 **A write** asks your function again, so it can move an entry to another new key. A collision also ends when writes or removals leave just one entry in it. Entries are only added by old key, so that abandoning can't lose one.
 
-**An assigned key** lasts while your function gives that entry the same key as it did at the ruling. Any write that changes what the function gives ends the assignment for good, and the entry moves to the function's key, where it may collide. Other writes leave it alone. A later `assign_key` replaces it, and a removal or abandoning forgets it.
+**An assigned key** lasts while your function gives that entry the same key as it did at the ruling. Any write that changes what the function gives ends the assignment for good, and the entry moves to the function's key, where it may collide. Other writes leave it alone. A later `assign_key` or `reinstate` replaces it, and a removal or abandoning forgets it.
 
 **If an update's closure fails,** what it wrote stays. `update` passes the failure on as it is. `update_by_new` can also refuse, so it keeps the two apart:
 
@@ -72,8 +74,60 @@ If a function of yours hands its own closure parameter on to `update_by_new`, de
 
 **Once the change has ended,** use the `Map` that it returned. The `ChangingMap` then holds no memory, not even your function's arguments, and any call on it panics.
 
+## Backing up and starting again
+A walk gives one `Record` for each entry, with its `old_key`, its `value` and its `assigned_key` if it had one. It shows the map as it stood at `begin_walk`, whatever you do between pages. To start again, load the records into a plain `Map`, begin a change with the same function, and reinstate each assigned key.
+
+```stet
+import local/rekey { ChangingMap, Record }
+
+data Account { number: Int, balance: Int = 0 }
+
+type Accounts = ChangingMap<Text, Int, Account>
+
+fn number_of(_name: Str, account: Account) -> Int { account.number }
+
+fn main() {
+  var accounts = Accounts.new(Map(), number_of)
+  accounts.put("ann", Account { number: 8, balance: 50 })
+  accounts.put("bo", Account { number: 8, balance: 20 })
+  accounts.assign_key("bo", 9)
+
+  // A real program would write each page to a file, and keep that only once the walk is over.
+  var backup = List<Record<Text, Int, Account>>()
+  accounts.begin_walk()
+  loop {
+    page = accounts.next_page(1)
+    backup.extend(page.records)
+    if page.is_over { break }
+
+    // Use the map as usual between pages. The walk won't show this.
+    accounts.put("ann", Account { number: 8, balance: 0 })
+  }
+
+  Console.print("{backup.sum(record => record.value.balance)}")  // 70
+
+  // After a restart:
+  var again = Accounts.new(Map.of(backup, record => (record.old_key, record.value)), number_of)
+  for record in backup {
+    if record.assigned_key is some(number) { again.reinstate(record.old_key, number) }
+  }
+
+  while again.progress().unconverted > 0 { again.convert(1000) }
+  Console.print("{again.finish().keys().sorted()}")  // [8, 9]
+}
+```
+
+- **Pages** have at most `limit` records, in no promised order. Go by `is_over`, and not by a page's size. The page that says so may have records too.
+- **One walk is open at a time,** until a page says that it's over or you call `stop_walk`. `begin_walk` fails with `:already_open` meanwhile, and `next_page` fails with `:not_open` when there's none. `stop_walk` then does nothing.
+- **Stop a walk that you give up on,** say because a page couldn't be saved. An open walk holds up `finish`. It also keeps a copy of each value that's written or removed before its page, and the keys of the entries that have moved. It copies nothing else ahead of time, and holds no memory once it's over or stopped.
+- **Abandoning** isn't held up. A walk goes on while entries move back, and is dropped when `abandon` returns the `Map`. The change has then ended, so `next_page` and `stop_walk` panic as every call does. A walk that begins after abandoning shows no assigned keys.
+- **Only values that can be copied** can be walked. For others, `begin_walk` and `next_page` don't compile.
+- **`reinstate`** gives an entry a key, and converts that entry alone. It needs no collision, and if the key is taken, the entries collide. The key lasts as an assigned one does, going by the entry's value at that moment, so reinstate before you write. It fails with `:abandoned`, or else `:no_such_entry`, and then changes nothing.
+
 ## Pauses
-No call converts more entries than you ask it to. Only these take time in proportion to the map's size, as a plain `Map` does when it grows: the one that sets up the new tables when a few entries have reached them, one that makes a table grow because entries were added, set aside or assigned keys, and the one that ends the change, which frees the keys and tables that are no longer needed, and whatever your function holds. Listing a collision, or `keep_only`, takes time in proportion to that collision's size.
+No call converts more entries than you ask it to. Only these take time in proportion to the map's size, as a plain `Map` does when it grows: the one that sets up the new tables when a few entries have reached them, one that makes a table grow because entries were added, set aside, assigned keys or had them reinstated, and the one that ends the change, which frees the keys and tables that are no longer needed, and whatever your function holds. Listing a collision, or `keep_only`, takes time in proportion to that collision's size.
+
+A walk adds two pauses. Its own tables start empty, and grow in the calls that move, write or remove entries which it has yet to give, batches included. They're freed by its last page, by `stop_walk` or by the `abandon` that drops it. Otherwise a page takes time in proportion to the number that you ask for.
 
 These are one machine's times from test/large.stet, with Text keys that change to Ints.
 
@@ -84,33 +138,41 @@ These are one machine's times from test/large.stet, with Text keys that change t
 | Setting up the new tables, once | 10 ms | 170 ms |
 | `finish` | 7 ms | 100 ms |
 | The longest batch, if every entry collides | 20 ms | 340 ms |
+| `begin_walk` | under 1 ms | under 1 ms |
+| A page of 1,000, on average | 0.2 ms | 0.2 ms |
+| The longest write, if every entry is written while a walk waits | 40 ms | 510 ms |
+| `stop_walk` after that | 20 ms | 130 ms |
 | For comparison, a plain `Map`'s longest insert | 4 ms | 160 ms |
 
 ## What's proved
 - No entry is ever in two places. Converting, a refused call and each batch of abandoning leave every value as it was, and a write or a removal leaves every other entry's value and new key alone.
-- Until the change is abandoned, a converted entry's new key is the one that your function gives for its current value, or the one that you assigned. An assigned key lasts until a write changes what your function gives for its entry, the entry is removed or you assign it another. After such a write the entry has the function's key, and only a new ruling can assign it one again.
+- Until the change is abandoned, a converted entry's new key is the one that your function gives for its current value, or the one that you assigned or reinstated. An assigned key lasts until a write changes what your function gives for its entry, the entry is removed or you assign it another. After such a write the entry has the function's key, and only a new ruling or `reinstate` can assign it one again.
 - What's written through either key is then read through the old key, and through the new one unless that's in a collision or the change is abandoned. An update is applied once, to the entry's current value. Both hold even if its closure fails after it has written.
 - A miss by new key is called definite exactly when no entry is unconverted and none has that key, unless the change is abandoned.
 - A key that two entries have landed on finds neither, and converting never ends a collision. `keep_only` hands back every entry that it removes, and `assign_key` removes none.
 - Until the change is abandoned, `collisions` lists as many as you ask for, or all that there are, each once and with exactly the entries that are in it. `progress` counts each entry as what it is, and counts the collisions.
-- `finish` succeeds exactly when nothing is unconverted or in a collision, and the change isn't abandoned. Its `Map` has every entry under its new key, and nothing else. `abandon`'s has every entry under its old key, and nothing else.
+- `finish` succeeds exactly when nothing is unconverted or in a collision, no walk is open and the change isn't abandoned. Its `Map` has every entry under its new key, and nothing else. `abandon`'s has every entry under its old key, and nothing else.
+- A walk that reaches its end has given every entry of the moment when it began exactly once, with the value and assigned key that it then had, and nothing else, whatever calls came between its pages. One that began after abandoning gives no assigned keys.
+- No call between pages adds to the records that a walk has left, and each page gives as many as you ask for, or all that remain. The walk is over exactly when none remain. Beginning, paging and stopping change no entry and convert none.
+- `reinstate` puts its entry under that key, and leaves every value and every other entry's key alone. Once a change that was started again as above has converted everything, each entry has the value and assigned key that it had when the walk began, and the new key that it had or would have converted to. That's for a walk that began before any abandoning. Saving and loading the records is up to you.
 - Each refusal gives the right reason, and `finish`'s gives the right number.
 - When `update_by_new` fails with a `NoAnswer`, nothing has changed. If its closure fails with a `NoAnswer`, that same one comes back in a `ClosureFailure`.
 - `convert` and `abandon` move exactly as many entries as they're asked to, or all that remain, except that `convert` does nothing once the change is abandoned. No other call converts more than one, and none moves an entry back until you abandon. After that, no call adds to what has to move back.
-- No lookup, write, ruling or batch panics, unless your own function or closure does, or the change has ended.
+- No lookup, write, ruling, batch or step of a walk panics, and nor does `reinstate`, unless your own function or closure does, or the change has ended.
 
 ### Where the proofs stop
 They're checked for Text old keys, Int new keys and Int values, with any table as the key function (proved.stet). For `update` and `update_by_new`, they use closures that assign a value or add to it, and may then fail with a type of their own. For `update_by_new`, one also assigns and then fails with any `NoAnswer`. They count the entries that a call moves, and say nothing of the time or memory that it takes.
 
 Your own program doesn't inherit them. If it says `must not panic`, its release is rejected at calls such as `put` and `convert`. Use `must only panic explicitly`, and put `claim never panics` on the functions that make those calls.
 
-`stet prove` also proves the package as the demo and test/large.stet use it. If one of those doesn't call a method, it lists that method's proof steps as "not proved, since this program doesn't build their code". That's only about that program, since proved.stet calls every method.
+`stet prove` also proves the package as the demo and test/large.stet use it. If one of those doesn't call a method, it lists that method's proof steps as "not proved, since this program doesn't build their code". That's only about that program, since proved.stet calls every method. But each program in this folder has to call `begin_walk`, or the prover can't read the function that a walk copies with. An importer needn't.
 
 ## What's only tested
 - **Pauses,** with Int keys and values. On 100,000 entries, test/work.sh checks that each kind of call, given a small batch or a small collision to list, takes no more work than converting about 30 entries, and that setting up the new tables takes under 2% of the work of converting them all. tests/memory.tests checks that `new` asks for no memory beyond the new tables' room, and that converting without collisions, `finish` and `abandon` ask for none. So no table is copied, rebuilt or grown there.
-- **That a change holds no memory once it has ended** (tests/memory.tests).
+- **What a walk copies.** tests/memory.tests checks that `begin_walk` asks for no memory, and that each value is copied once, at its page or by the first call that writes or removes it before then.
+- **That a change holds no memory once it has ended,** nor a walk once it's over or stopped (tests/memory.tests).
 - **Other types of key and value,** including values that can't be copied. tests/model.tests compares generated calls with a plain list.
 - **That a closure's own `ClosureFailure` comes back whole,** as when one `update_by_new` is inside another.
 - **The messages** that progress and refusals print.
 
-The times above are only measured. test/large.stet checks that a million entries come through, and doesn't check its times. That a change isn't used after it has ended is checked on every call.
+The times above are only measured, and so is that calls are no slower for walks when none is open. test/large.stet checks that a million entries come through, and doesn't check its times. That a change isn't used after it has ended is checked on every call.
