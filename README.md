@@ -119,7 +119,7 @@ fn main() {
 
 - **Pages** have at most `limit` records, in no promised order. Go by `is_over`, and not by a page's size. The page that says so may have records too.
 - **One walk is open at a time,** until a page says that it's over or you call `stop_walk`. `begin_walk` fails with `:already_open` meanwhile, and `next_page` fails with `:not_open` when there's none. `stop_walk` then does nothing.
-- **Stop a walk that you give up on,** say because a page couldn't be saved. An open walk holds up `finish`. It also keeps a copy of each value that's written or removed before its page, and the keys of the entries that have moved. It copies nothing else ahead of time, and holds no memory once it's over or stopped.
+- **Stop a walk that you give up on,** say because a page couldn't be saved. An open walk holds up `finish`. It also keeps a copy of each value that's written or removed before its page, and the keys of the entries that have moved. It copies no other value ahead of its page, and holds no memory once it's over or stopped.
 - **Abandoning** isn't held up. A walk goes on while entries move back, and is dropped when `abandon` returns the `Map`. The change has then ended, so `next_page` and `stop_walk` panic as every call does. A walk that begins after abandoning shows no assigned keys.
 - **Only values that can be copied** can be walked. For others, `begin_walk` and `next_page` don't compile.
 - **`reinstate`** gives an entry a key, and converts that entry alone. It needs no collision, and if the key is taken, the entries collide. The key lasts as an assigned one does, going by the entry's value at that moment, so reinstate before you write. It fails with `:abandoned`, or else `:no_such_entry`, and then changes nothing.

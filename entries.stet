@@ -90,7 +90,6 @@ pub fn Entries.add_unconverted(edit self, take old_key: Old, take value: V) {
   claim @size() == (old self).size() + 1 and @unconverted.size == old @unconverted.size + 1
   claim @agrees_except(old self, old old_key) and @has_same_roll(old self)
 
-  prove not @roll.relies_on(Place { table: :unconverted, position: @unconverted.size })
   _ = @unconverted.put(old_key, value)
 }
 
