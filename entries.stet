@@ -75,6 +75,7 @@ pub fn Entries.add(edit self, take old_key: Old, take new_key: New, take value: 
     @set_aside.add(rival, new_key, rival_value)
   }
 
+  // An entry is added at the end of its table, where the roll can't mistake it for another.
   prove not @roll.relies_on(Place { table: :converted, position: @converted.size() })
   prove not @roll.relies_on(Place { table: :set_aside, position: @set_aside.size() })
   if @set_aside.group(new_key) is none {
