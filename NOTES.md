@@ -1,7 +1,7 @@
 # Notes
 
 ## Open questions about the spec
-- **Should `next_page` and `stop_walk` panic once the map has been handed back?** The walk is dropped then, and with none open a page is refused and stopping does nothing. But every other call on a change that has ended panics, so these do too. Code that pages while other code abandons has to look at `stage` first.
+None.
 
 ## Rules that must always hold
 1. Every entry exists exactly once. Nothing that the map does by itself loses, doubles or alters one.
@@ -9,11 +9,11 @@
 3. I'm never told that a new key has no entry while any entry remains unconverted.
 4. Entries that land on the same new key wait for my ruling. The map never picks a winner.
 5. The change can't be completed while a collision is unresolved, an entry is unconverted or a walk is open.
-6. Abandoning gives me back every entry under its old key, with all that I wrote.
+6. Abandoning gives me back every entry under its latest old key, with all that I wrote.
 7. No call makes me wait for the whole map to convert, or to convert back.
 8. A pause is in proportion to the map's size only in the places that README.md lists.
 9. An entry is added only by its old key.
-10. A write moves the entry to the key that its value calls for.
+10. A write moves the entry to the key that its value calls for. A rename is a write.
 11. A hit by new key is given while entries remain unconverted, for writes and removals too.
 12. A ruling keeps one entry, or gives one a different key.
 13. When an update by new key tells me that it was refused, nothing was written. I can tell a refusal from my closure's own failure, whatever its type, and I get that failure whole.
@@ -23,6 +23,8 @@
 17. A walk converts nothing, changes no entry and never holds up abandoning.
 18. Beginning a walk copies no entry, and a value is copied ahead of its page only by a call that writes or removes it. A walk holds no memory once it's over or stopped.
 19. Started again from a walk that began before any abandoning, with the same function, a change puts every entry under the key that it had, or would have converted to, when the walk began.
+20. A rename never adds, loses or overwrites an entry, and changes no value. A refused one changes nothing, and converts nothing.
+21. A rename is no ruling, and an assigned key goes with the entry.
 
 ## Other rules
 - The order of entries isn't kept. Nor is it promised which entries a batch takes, or in what order collisions are listed.
@@ -35,3 +37,7 @@
 - `abandon(0)` gives up the change without moving anything. If there's nothing to move back, it returns the Map at once, so its result mustn't be discarded.
 - The page that gives a walk's last record says that it's over. A walk of an empty map stays open until its first page, which ends it even if it's a page of 0.
 - A reinstated key counts as assigned, even if it's the key that the function gives, so a walk that begins later shows it.
+- Once the map has been handed back, `next_page` and `stop_walk` panic, as every call on an ended change does. Code that pages while other code abandons has to look at `stage` first.
+- If my function reads the old key, a rename can change what it gives. As with any such write, the entry then moves, into a collision or out of one, and its assignment ends.
+- A walk gives an entry under the old key that it had when the walk began, however it's been renamed since.
+- While a change is being abandoned, a rename doesn't move its entry back, so `progress` stays as it was.
