@@ -131,6 +131,18 @@ pub fn Entries.move_to(edit self, take old_key: Old, take new_key: New) {
   @add(old_key, new_key, value)
 }
 
+// Gives an entry another old key. It keeps its new key, or stays unconverted.
+pub fn Entries.rename(edit self, from: Old, to: Old) {
+  proved require @get(from) is not none and @get(to) is none
+
+  new_key: New? = @new_key_of(from)
+  value = @remove(from) else never
+  match new_key {
+    some(key) => @add(to, key, value)
+    none => @add_unconverted(to, value)
+  }
+}
+
 // Takes the new key away from one of the entries that have one.
 pub fn Entries.unconvert_one(edit self) {
   proved require @unconverted.size < @size()

@@ -170,6 +170,18 @@ NotReinstated is Shown {
   }
 }
 
+// Why an entry couldn't be renamed.
+pub type NotRenamed = no_such_entry | name_taken
+
+NotRenamed is Shown {
+  fn text(self) -> Text {
+    match self {
+      :no_such_entry => "no entry has that old key"
+      :name_taken => "another entry already has that old key"
+    }
+  }
+}
+
 // Why the change can't be completed. A number counts the collisions or the entries that remain.
 pub type Unfinished = collisions(Size) | unconverted(Size) | abandoned | walk_open
 
@@ -431,6 +443,25 @@ pub fn ChangingMap.update_by_new<Old, New, V, E>(
       else => fail failure
     }
   }
+}
+
+// Gives an entry another old key, and frees the one that it had. This is a write, so it converts
+// the entry, and an assigned key goes with it unless the function now gives a different key. A
+// refusal changes nothing.
+pub fn ChangingMap.rename(edit self, from: Old, to: Old) fails NotRenamed {
+  require @stage is not :ended
+
+  if @entries.get(from) is none { fail :no_such_entry }
+  if from == to {
+    @touch(from)
+    return
+  }
+
+  if @entries.get(to) is not none { fail :name_taken }
+  @save_for_walk(from)
+  @scheme.rename(from, to)
+  @entries.rename(from, to)
+  refile(edit @entries, edit @scheme, @stage, to)
 }
 
 // Removes an entry and returns its value. If that leaves just one entry in a collision, the

@@ -181,6 +181,7 @@ test "values needn't be copyable" {
   map.reinstate("anne", 2)
   map.stop_walk()
   expect map.update("anne", (edit session) => session.number = 1)
+  map.rename("anne", "annie")
   expect map.finish().get(2)?.number == 1
 }
 
@@ -375,6 +376,7 @@ type Method =
   | put
   | update
   | update_by_new
+  | rename
   | remove
   | remove_by_new
   | collisions
@@ -402,6 +404,7 @@ fn call(edit map: Accounts, method: Method) {
     :put => _ = map.put("bo", Account { number: 2 })
     :update => _ = map.update("ann", (edit account) => account.balance = 5)
     :update_by_new => _ = map.update_by_new(1, (edit account) => account.balance = 5)
+    :rename => map.rename("ann", "anna")
     :remove => _ = map.remove("ann")
     :remove_by_new => _ = map.remove_by_new(1)
     :collisions => _ = map.collisions(1)
@@ -489,4 +492,6 @@ test "each refusal explains itself" {
   expect "{WalkRefusal.not_open}" == "no walk is open"
   expect "{NotReinstated.abandoned}" == "the change has been abandoned"
   expect "{NotReinstated.no_such_entry}" == "no entry has that old key"
+  expect "{NotRenamed.no_such_entry}" == "no entry has that old key"
+  expect "{NotRenamed.name_taken}" == "another entry already has that old key"
 }

@@ -25,6 +25,11 @@ pub fn Scheme.assign(edit self, old_key: Old, value: V, take new_key: New) {
   @assigned[old_key] = Assignment { new_key, own_key }
 }
 
+// Moves an entry's assignment, if it has one, to its next old key.
+pub fn Scheme.rename(edit self, from: Old, to: Old) {
+  if @assigned.swap_remove(from) is some(assignment) { @assigned[to] = assignment }
+}
+
 // Returns the key for an entry that now has this value. If the function no longer gives what it did
 // at the ruling, that ends the entry's assignment.
 pub fn Scheme.rekey(edit self, old_key: Old, value: V) -> New {

@@ -202,3 +202,20 @@ test "starting again puts back a collision on an assigned key" {
   expect again.old_key_of(8) == "ann" and again.colliding_on(9).sorted() == ["bo", "di"]
   expect again.reinstate("ed", 9) fails :no_such_entry
 }
+
+test "a walk gives each entry under the name that it had when the walk began" {
+  var map = unconverted([("ann", 8, 50), ("bo", 8, 20), ("cy", 10, 30)])
+  for name in ["ann", "bo"] { map.touch(name) }
+  map.assign_key("bo", 9)
+  map.begin_walk()
+  given = map.next_page(each(0..3)).records
+
+  // Ann and Bo swap names.
+  for (from, to) in [("ann", "spare"), ("bo", "ann"), ("spare", "bo"), ("cy", "cyd")] {
+    map.rename(from, to)
+  }
+
+  expect map.update("ann", (edit account) => account.balance = 0)
+  expect describe(given + rest_of_walk(edit map)) == "ann 8/50, bo 8/20 assigned 9, cy 10/30"
+  expect describe(whole_walk(edit map)) == "ann 8/0 assigned 9, bo 8/50, cyd 10/30"
+}

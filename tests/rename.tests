@@ -1,0 +1,110 @@
+// Renames entries while a change runs.
+
+import rekey { ChangingMap }
+
+data Account { number: Int, balance: Int = 0 }
+
+type Accounts = ChangingMap<Text, Int, Account>
+
+fn number_of(_name: Str, account: Account) -> Int { account.number }
+
+// Each row has a name, a number and a balance.
+fn by_name(rows: [(Str, Int, Int)]) -> Map<Text, Account> {
+  Map.of(rows, ((name, number, balance)) => (copy name, Account { number, balance }))
+}
+
+fn unconverted(rows: [(Str, Int, Int)]) -> Accounts { Accounts.new(by_name(rows), number_of) }
+
+fn converted(rows: [(Str, Int, Int)]) -> Accounts {
+  var map = unconverted(rows)
+  map.convert(rows.size)
+  map
+}
+
+test "a renamed entry answers to its second name and its number, and not to its first name" {
+  var map = converted([("ann", 7, 50), ("bo", 8, 20)])
+  map.rename("ann", "anna")
+
+  anna = Account { number: 7, balance: 50 }
+  expect map.get("anna") == anna and map.get_by_new(7) == anna
+  expect map.old_key_of(7) == "anna" and map.get("ann") is none
+  expect map.finish() == Map.of_pairs([(7, anna), (8, Account { number: 8, balance: 20 })])
+}
+
+test "a rename converts that entry and no other" {
+  var map = unconverted([("ann", 7, 50), ("bo", 8, 20)])
+  map.rename("ann", "anna")
+  expect map.get_by_new(7) == Account { number: 7, balance: 50 }
+  expect map.get_by_new(8) fails :not_yet_known
+  expect "{map.progress()}" == "1 of 2 converted, 0 set aside in 0 collisions"
+}
+
+test "an assigned key goes with the entry, and doesn't stay with the name" {
+  var map = converted([("ann", 8, 0), ("bo", 8, 0)])
+  map.assign_key("bo", 9)
+  map.rename("bo", "rob")
+  expect map.update("rob", (edit account) => account.balance = 5)
+  expect map.old_key_of(9) == "rob" and map.old_key_of(8) == "ann"
+  expect map.get_by_new(9) == Account { number: 8, balance: 5 }
+
+  expect map.put("bo", Account { number: 8, balance: 1 }) is none
+  expect map.colliding_on(8).sorted() == ["ann", "bo"] and map.old_key_of(9) == "rob"
+
+  expect map.update("rob", (edit account) => account.number = 10)
+  expect map.old_key_of(10) == "rob" and map.get_by_new(9) is none
+}
+
+test "an entry that's set aside stays in its collision, under its second name" {
+  var map = converted([("bo", 8, 20), ("cy", 8, 30)])
+  map.rename("cy", "cyd")
+  expect map.collisions(9).map(found => (found.new_key, found.old_keys.sorted()))
+    == [(8, ["bo", "cyd"])]
+
+  expect map.get_by_new(8) fails :collision
+  expect map.keep_only("cy") fails :not_in_collision
+  expect map.keep_only("cyd") == [("bo", Account { number: 8, balance: 20 })]
+}
+
+test "a refusal says why and changes nothing, and renaming to the same name only converts" {
+  rows = [("ann", 7, 50), ("bo", 8, 20), ("di", 9, 40)]
+  var map = unconverted(rows)
+  map.touch("ann")
+  expect map.rename("ann", "bo") fails :name_taken
+  expect map.rename("di", "ann") fails :name_taken
+  expect map.rename("ed", "ann") fails :no_such_entry
+  expect map.rename("ed", "ed") fails :no_such_entry
+  for name, account in by_name(rows) { expect map.peek(name) == account }
+  expect "{map.progress()}" == "1 of 3 converted, 0 set aside in 0 collisions"
+
+  map.rename("di", "di")
+  expect "{map.progress()}" == "2 of 3 converted, 0 set aside in 0 collisions"
+  expect map.old_key_of(9) == "di"
+}
+
+test "abandoning hands back each entry under its latest name" {
+  var map = converted([("ann", 7, 50), ("bo", 8, 20), ("cy", 9, 30)])
+  expect map.abandon(1) is none
+  progress = map.progress()
+  map.rename("ann", "anna")
+  map.rename("bo", "ann")
+  map.rename("cy", "cyd")
+  expect map.progress() == progress
+  expect map.abandon(10) == by_name([("anna", 7, 50), ("ann", 8, 20), ("cyd", 9, 30)])
+}
+
+fn name_size(name: Str, _account: Account) -> Int { name.size }
+
+test "if the function reads the name, a rename moves the entry as any write would" {
+  var map = Accounts.new(by_name([("ann", 0, 0), ("bo", 0, 0), ("cy", 0, 0)]), name_size)
+  map.convert(3)
+  map.assign_key("bo", 9)
+  map.rename("bo", "ed")
+  expect map.old_key_of(9) == "ed"
+
+  map.rename("ed", "rob")
+  expect map.colliding_on(3).sorted() == ["ann", "rob"] and map.get_by_new(9) is none
+
+  // The assignment has ended for good.
+  map.rename("rob", "bo")
+  expect map.colliding_on(2).sorted() == ["bo", "cy"] and map.old_key_of(3) == "ann"
+}
