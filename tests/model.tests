@@ -16,6 +16,7 @@ type Step =
   | update_by_new(Number, Account)
   | failing_update(Name, Account, Cause)
   | failing_update_by_new(Number, Account, Cause)
+  | rename(Name, Name)
   | remove(Name)
   | remove_by_new(Number)
   | convert(Limit)
@@ -28,7 +29,10 @@ type Step =
 
 type Accounts = ChangingMap<Name, Int, Account>
 
-fn number_of(_name: Name, account: Account) -> Int { account.number }
+// Ed's numbers run backward, so that some renames change what the function gives and others don't.
+fn number_of(name: Name, account: Account) -> Int {
+  if name is :ed { 3 - account.number } else { account.number }
+}
 
 data Interrupted {}
 
@@ -96,7 +100,7 @@ fn Model.account(self, name: Name) -> Account? {
 fn Model.new_key(self, name: Name) -> Int? {
   row = try @rows.first_where(row => row.name == name)
   if @is_abandoned or not row.is_converted { return none }
-  row.assigned else Int(row.account.number)
+  row.assigned else number_of(name, row.account)
 }
 
 fn Model.landed_on(self, number: Int) -> List<Name> {
@@ -147,6 +151,15 @@ fn Model.put(edit self, name: Name, account: Account) {
   }
 
   @touch(name)
+}
+
+fn Model.rename(edit self, from: Name, to: Name) {
+  if edit @rows.first_where(row => row.name == from) is some(row) {
+    if number_of(from, row.account) != number_of(to, row.account) { row.assigned = none }
+    row.name = to
+  }
+
+  @touch(to)
 }
 
 fn Model.assign(edit self, name: Name, number: Int) {
@@ -201,6 +214,14 @@ fn take_step(edit map: Accounts, edit model: Model, step: Step) {
         :missing => expect ending is :missing
         :refused(why) => expect ending == :refused(why)
       }
+    }
+    :rename(from, to) => if model.account(from) is none {
+      expect map.rename(from, to) fails :no_such_entry
+    } else if to != from and model.account(to) is not none {
+      expect map.rename(from, to) fails :name_taken
+    } else {
+      map.rename(from, to)
+      model.rename(from, to)
     }
     :remove(name) => {
       expect map.remove(name) == model.account(name)
@@ -395,6 +416,32 @@ test "a walk gives what the model had when it began" (
   }
 
   while model.walk is not none { take_step(edit map, edit model, :next_page(1)) }
+}
+
+// Steps that are drawn freely seldom rename an entry twice, or to a name that a walk has yet to
+// give. This renames before each step, from a start that has every kind of entry and a free name.
+test "renames follow the model, in a walk and while entries move back" (
+  steps: List<(Name, Name, Step)>,
+  abandon_at: Limit?,
+) {
+  names = [Name.ann, Name.bo, Name.cy, Name.di]
+  start = Map.of(names, name => (name, Account { number: 0, balance: u8(Int(name)) }))
+  setup: List<Step> = [:touch(:ann), :touch(:bo), :touch(:cy), :assign_key(:ann, 1), :begin_walk]
+  var (map, model) = after_steps(start, setup)
+  for at, (from, to, step) in steps {
+    if abandon_at == at and map.progress().unconverted < map.size() {
+      expect map.abandon(0) is none
+      model.is_abandoned = true
+    }
+
+    for next in [Step.rename(from, to), step] {
+      take_step(edit map, edit model, next)
+      expect_same_answers(edit map, model)
+    }
+  }
+
+  while model.walk is not none { take_step(edit map, edit model, :next_page(1)) }
+  expect map.abandon(map.size()) == Map.of(model.rows, row => (row.name, row.account))
 }
 
 test "started again from a walk, each entry lands where it did or would have" (
