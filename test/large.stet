@@ -171,6 +171,26 @@ fn write_all_and_stop(size: Size) {
   })
 }
 
+// Half of the entries start converted, and a tenth have an assigned key.
+fn rename_all_and_finish(size: Size) {
+  var accounts = begin(size, own_number), left = size
+  accounts.convert(size / 2)
+  for number in 0..size by 10 { accounts.reinstate(name_of(number), -1 - number) }
+
+  time("rename", () => {
+    left -= 1
+    accounts.rename(name_of(left), name_of(size + left))
+    left > 0
+  })
+
+  for number in 0..size {
+    key = if number % 10 == 0 { -1 - number } else { number }
+    if accounts.old_key_of(key) != name_of(size + number) { panic("a rename lost a key") }
+  }
+
+  if accounts.finish().size != size { panic("a rename lost or doubled an entry") }
+}
+
 fn convert_and_abandon(size: Size, take new_key_for: fn(Text, Account) -> Int) {
   var accounts = begin(size, new_key_for), by_name: Map<Text, Account>? = none
   convert_all(edit accounts)
@@ -200,6 +220,8 @@ fn main() {
   walk_and_start_again(size)
   Console.print("\nWriting every entry while a walk waits")
   write_all_and_stop(size)
+  Console.print("\nRenaming every entry")
+  rename_all_and_finish(size)
   Console.print("\nAbandoning at the last moment")
   convert_and_abandon(size, own_number)
   Console.print("\nAbandoning when every entry has landed on one key")

@@ -38,6 +38,7 @@ var map = midway()
   map.update_by_new(10_000, (edit value) => value = -1)
   [10_000, 30_000, 50_000, 90_000].all(key => map.remove(key) is not none)
   map.remove_by_new(10_000) == 10_000
+  for key in [10_000, 30_000, 50_000, 90_000] { map.rename(key, -key) }; map.peek(-90_000) == 90_000
   map.collisions(3).size == 3 and map.colliding_on(30_000).size == 2
   map.keep_only(30_000).size == 1
   map.assign_key(50_000, -1); map.old_key_of(-1) == 50_000
@@ -52,6 +53,7 @@ var map = midway(); map.begin_walk(); map.convert(20_000); _ = map.put(0, -1)
   map.put(-1, -1) is none and map.update(50_000, (edit value) => value = 10_000)
   [10_000, 30_000, 50_000].all(key => map.remove(key) is not none)
   map.reinstate(10_000, 40_000); map.new_key_of(10_000) == 40_000
+  for key in [10_000, 30_000, 50_000] { map.rename(key, -key) }; map.peek(-50_000) == 40_000
   map.abandon(5) is none
 var map = midway(); map.begin_walk(); _ = map.next_page(99_990)
   map.next_page(10).is_over
@@ -59,6 +61,7 @@ var map = midway(); _ = map.abandon(30_000)
   map.abandon(10) is none
   map.put(-1, -1) is none and map.update(20_000, (edit value) => value = -1)
   map.get(20_000) == 20_000 and map.remove(20_000) == 20_000
+  for key in [20_000, 90_000] { map.rename(key, -key) }; map.peek(-20_000) == 20_000
 var map = midway(); _ = map.abandon(59_990)
   map.abandon(10)?.size == 100_000
 var map = begin(100_000); map.convert(100_000)

@@ -31,6 +31,15 @@ test "no table grows while entries convert" {
   expect map.progress().converted == size
 }
 
+test "no table grows or is rebuilt, however often entries are renamed" {
+  var map = begin(size)
+  map.convert(size / 2)
+  if each(false, true) { expect map.abandon(0) is none }
+  expect sim.bytes_allocated(() => {
+    for key in 0..4 * size { map.rename(key, key + size) }
+  }) == 0
+}
+
 test "completing hands over the table that the entries are already in" {
   var map = begin(size), by_new = Map<Int, Int>()
   map.convert(size)
@@ -101,6 +110,20 @@ test "a walk copies each value once, at its first write or removal or else at it
   expect copies(() => _ = files.remove(2)) == 1
   expect copies(() => _ = files.keep_only(4)) == 1
   expect copies(() => _ = files.next_page(8)) == 4
+}
+
+test "a walk copies a value at its first rename, unless that's refused or keeps the name" {
+  var files = eight_files_in_a_walk()
+  expect copies(() => {
+    expect files.rename(0, 1) fails :name_taken
+    files.rename(0, 0)
+  }) == 0
+
+  expect copies(() => {
+    for (from, to) in [(0, 8), (8, 0), (0, 9)] { files.rename(from, to) }
+  }) == 1
+
+  expect copies(() => _ = files.next_page(8)) == 7
 }
 
 test "a write copies nothing if the walk has given its entry, or never will" {
