@@ -134,6 +134,10 @@ pub fn Entries.move_to(edit self, take old_key: Old, take new_key: New) {
 // Gives an entry another old key. It keeps its new key, or stays unconverted.
 pub fn Entries.rename(edit self, from: Old, to: Old) {
   proved require @get(from) is not none and @get(to) is none
+  claim identical(@get(to), (old self).get(from)) and @get(from) is none
+  claim @new_key_of(to) == (old self).new_key_of(from)
+  claim @size() == (old self).size() and @unconverted.size == old @unconverted.size
+  claim @agrees_except_both(old self, from, to) and @has_same_roll(old self)
 
   new_key: New? = @new_key_of(from)
   value = @remove(from) else never
@@ -270,6 +274,20 @@ pub fn Entries.into_converted(take self) -> Map<New, V> {
 pub spec fn Entries.agrees_except(self, before: Entries<Old, New, V>, old_key: Old) -> Bool {
   every other: Old {
     other == old_key
+      or (identical(@get(other), before.get(other))
+        and @new_key_of(other) == before.new_key_of(other))
+  }
+}
+
+pub spec fn Entries.agrees_except_both(
+  self,
+  before: Entries<Old, New, V>,
+  from: Old,
+  to: Old,
+) -> Bool {
+  every other: Old {
+    other == from
+      or other == to
       or (identical(@get(other), before.get(other))
         and @new_key_of(other) == before.new_key_of(other))
   }

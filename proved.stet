@@ -131,6 +131,26 @@ pub fn converting_ends_no_collision(edit map: Numbered, limit: Size, name: Text)
   _ = map.get(name)
 }
 
+pub fn rename_is_seen_through_both(edit map: Numbered, from: Text, to: Text) {
+  require map.stage is not :ended
+  claim if succeeds and (old map).peek(from) is some(value) { is_seen_through_both(map, to, value) }
+
+  map.rename(from, to)
+}
+
+// Unless it changes what the function gives, renaming a converted entry neither ends a collision
+// nor brings back one that was settled.
+pub fn rename_is_no_ruling(edit map: Numbered, from: Text, to: Text) {
+  require map.stage is :changing, map.new_key_of(from) is not none
+  claim every number: Int {
+    if map.own_key_of(to) == (old map).own_key_of(from) {
+      map.is_contested(number) == (old map).is_contested(number)
+    }
+  }
+
+  map.rename(from, to)
+}
+
 pub type Call =
   | size
   | progress
@@ -144,6 +164,7 @@ pub type Call =
   | put(Text, Int)
   | update(Text, Int)
   | update_by_new(Int, Int)
+  | rename(Text, Text)
   | remove(Text)
   | remove_by_new(Int)
   | collisions(Size)
@@ -178,6 +199,7 @@ pub fn make_call(edit map: Numbered, call: Call) {
     :put(name, value) => _ = map.put(name, value)
     :update(name, value) => _ = map.update(name, (edit stored) => stored = value)
     :update_by_new(number, value) => _ = map.update_by_new(number, (edit stored) => stored = value)
+    :rename(from, to) => map.rename(from, to)
     :remove(name) => _ = map.remove(name)
     :remove_by_new(number) => _ = map.remove_by_new(number)
     :collisions(limit) => _ = map.collisions(limit)

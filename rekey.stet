@@ -64,7 +64,8 @@ pub type ChangingMap<Old: Key + Copy + Owned, New: Key + Copy + Owned, V: Owned>
     @stage is :ended or identical(@scheme.new_key_for, old @scheme.new_key_for)
   }
 
-  claim every pub method except [assign_key, reinstate] {
+  // `rename` claims this for itself, following its entry from one old key to the other.
+  claim every pub method except [assign_key, reinstate, rename] {
     every old_key, assignment in @scheme.assigned {
       (old @scheme.assigned).get(old_key) == assignment
     }
@@ -80,8 +81,9 @@ pub type ChangingMap<Old: Key + Copy + Owned, New: Key + Copy + Owned, V: Owned>
     }
   }
 
-  // An assigned key doesn't outlast its reason, whichever call does the writing.
-  claim every pub method {
+  // An assigned key doesn't outlast its reason, whichever call does the writing. `rename` claims
+  // this for itself too.
+  claim every pub method except [rename] {
     if @stage is :changing { @follows_the_function(old self) }
   }
 
@@ -450,6 +452,33 @@ pub fn ChangingMap.update_by_new<Old, New, V, E>(
 // refusal changes nothing.
 pub fn ChangingMap.rename(edit self, from: Old, to: Old) fails NotRenamed {
   require @stage is not :ended
+  claim (fails :no_such_entry) == ((old self).peek(from) is none)
+  claim succeeds
+    == ((old self).peek(from) is not none and (to == from or (old self).peek(to) is none))
+  claim if fails { identical(self, old self) }
+
+  // No entry is added, lost or overwritten, and no value changes.
+  claim @size() == (old self).size() and @entries.agrees_except_both(old @entries, from, to)
+  claim if succeeds {
+    identical(@peek(to), (old self).peek(from)) and (to == from or @peek(from) is none)
+  }
+
+  // It converts the entry, unless the change has been abandoned.
+  claim if succeeds and @stage is :changing { not @is_unconverted(to) }
+  claim if @stage is :abandoning { @progress().unconverted == (old self).progress().unconverted }
+
+  // An assignment goes with its entry, unless the function now gives a different key.
+  claim if succeeds {
+    if @stage is :changing and @own_key_of(to) != (old self).own_key_of(from) {
+      @new_key_of(to) == @own_key_of(to) and not @scheme.assigned.has(to)
+    } else {
+      @scheme.assigned.get(to) == (old @scheme.assigned).get(from)
+    }
+  }
+
+  claim every other: Old {
+    other == from or other == to or @scheme.assigned.get(other) == (old @scheme.assigned).get(other)
+  }
 
   if @entries.get(from) is none { fail :no_such_entry }
   if from == to {
@@ -459,6 +488,9 @@ pub fn ChangingMap.rename(edit self, from: Old, to: Old) fails NotRenamed {
 
   if @entries.get(to) is not none { fail :name_taken }
   @save_for_walk(from)
+
+  // If a walk still owes a record for `to`, it saved that when the name was freed.
+  prove if @entries.is_on_roll(to) { @walk.saved_value(to) is not none }
   @scheme.rename(from, to)
   @entries.rename(from, to)
   refile(edit @entries, edit @scheme, @stage, to)

@@ -27,6 +27,12 @@ pub fn Scheme.assign(edit self, old_key: Old, value: V, take new_key: New) {
 
 // Moves an entry's assignment, if it has one, to its next old key.
 pub fn Scheme.rename(edit self, from: Old, to: Old) {
+  proved require from != to and not @assigned.has(to)
+  claim @assigned.get(to) == (old @assigned).get(from) and not @assigned.has(from)
+  claim every other: Old {
+    other == from or other == to or @assigned.get(other) == (old @assigned).get(other)
+  }
+
   if @assigned.swap_remove(from) is some(assignment) { @assigned[to] = assignment }
 }
 
