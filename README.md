@@ -43,6 +43,7 @@ demo/main.stet is a longer example, which merges two entries, handles each kind 
 | `convert(limit)`, `touch(old)` | Convert a batch, or one entry. |
 | `progress()`, `size()`, `stage` | Count the entries that are unconverted, converted and set aside, and say whether the change is `:changing`, `:abandoning` or `:ended`. |
 | `get(old)`, `put(old, value)`, `update(old, change)`, `remove(old)` | Use an entry by its old key, which always works. The first three convert it. |
+| `rename(from, to)` | Gives an entry another old key, and converts it. It fails with `:no_such_entry`, or else with `:name_taken` if another entry has `to`, and then changes nothing. |
 | `peek(old)`, `new_key_of(old)` | Borrow an entry's value or its new key, without converting it. |
 | `get_by_new(new)`, `update_by_new(new, change)`, `remove_by_new(new)`, `old_key_of(new)` | Use an entry by its new key. See below for a miss. |
 | `collisions(limit)`, `colliding_on(new)` | List what's waiting for a ruling. |
@@ -61,6 +62,8 @@ demo/main.stet is a longer example, which merges two entries, handles each kind 
 
 **An assigned key** lasts while your function gives that entry the same key as it did at the ruling. Any write that changes what the function gives ends the assignment for good, and the entry moves to the function's key, where it may collide. Other writes leave it alone. A later `assign_key` or `reinstate` replaces it, and a removal or abandoning forgets it.
 
+**A rename** is a write. The entry keeps its value and any assigned key, and its first name is free for anyone. It's no ruling, so an entry that's set aside stays there under its second name. But if your function reads the old key and now gives a different key, the entry moves and its assignment ends, as after any such write. Renaming an entry to the name that it has only converts it. While the change is being abandoned, a rename converts nothing, and the `Map` comes back with the latest names. Values needn't be copyable.
+
 **If an update's closure fails,** what it wrote stays. `update` passes the failure on as it is. `update_by_new` can also refuse, so it keeps the two apart:
 
 | `update_by_new` fails with | What happened |
@@ -75,7 +78,7 @@ If a function of yours hands its own closure parameter on to `update_by_new`, de
 **Once the change has ended,** use the `Map` that it returned. The `ChangingMap` then holds no memory, not even your function's arguments, and any call on it panics.
 
 ## Backing up and starting again
-A walk gives one `Record` for each entry, with its `old_key`, its `value` and its `assigned_key` if it had one. It shows the map as it stood at `begin_walk`, whatever you do between pages. To start again, load the records into a plain `Map`, begin a change with the same function, and reinstate each assigned key.
+A walk gives one `Record` for each entry, with its `old_key`, its `value` and its `assigned_key` if it had one. It shows the map as it stood at `begin_walk`, names included, whatever you do between pages. To start again, load the records into a plain `Map`, begin a change with the same function, and reinstate each assigned key.
 
 ```stet
 import local/rekey { ChangingMap, Record }
@@ -119,7 +122,7 @@ fn main() {
 
 - **Pages** have at most `limit` records, in no promised order. Go by `is_over`, and not by a page's size. The page that says so may have records too.
 - **One walk is open at a time,** until a page says that it's over or you call `stop_walk`. `begin_walk` fails with `:already_open` meanwhile, and `next_page` fails with `:not_open` when there's none. `stop_walk` then does nothing.
-- **Stop a walk that you give up on,** say because a page couldn't be saved. An open walk holds up `finish`. It also keeps a copy of each value that's written or removed before its page, and the keys of the entries that have moved. It copies no other value ahead of its page, and holds no memory once it's over or stopped.
+- **Stop a walk that you give up on,** say because a page couldn't be saved. An open walk holds up `finish`. It also keeps a copy of each value that's written, renamed or removed before its page, and the keys of the entries that have moved. It copies no other value ahead of its page, and holds no memory once it's over or stopped.
 - **Abandoning** isn't held up. A walk goes on while entries move back, and is dropped when `abandon` returns the `Map`. The change has then ended, so `next_page` and `stop_walk` panic as every call does. A walk that begins after abandoning shows no assigned keys.
 - **Only values that can be copied** can be walked. For others, `begin_walk` and `next_page` don't compile.
 - **`reinstate`** gives an entry a key, and converts that entry alone. It needs no collision, and if the key is taken, the entries collide. The key lasts as an assigned one does, going by the entry's value at that moment, so reinstate before you write. It fails with `:abandoned`, or else `:no_such_entry`, and then changes nothing.
@@ -148,6 +151,7 @@ These are one machine's times from test/large.stet, with Text keys that change t
 - No entry is ever in two places. Converting, a refused call and each batch of abandoning leave every value as it was, and a write or a removal leaves every other entry's value and new key alone.
 - Until the change is abandoned, a converted entry's new key is the one that your function gives for its current value, or the one that you assigned or reinstated. An assigned key lasts until a write changes what your function gives for its entry, the entry is removed or you assign it another. After such a write the entry has the function's key, and only a new ruling or `reinstate` can assign it one again.
 - What's written through either key is then read through the old key, and through the new one unless that's in a collision or the change is abandoned. An update is applied once, to the entry's current value. Both hold even if its closure fails after it has written.
+- A rename adds, loses and overwrites no entry, changes no value and leaves every other entry's keys alone. It succeeds exactly when the entry exists and no other has the second name, and a refusal changes nothing. It converts its entry, or nothing once the change is abandoned. Unless it changes what your function gives, the entry keeps its assigned key, and renaming one that has already landed neither ends a collision nor starts one.
 - A miss by new key is called definite exactly when no entry is unconverted and none has that key, unless the change is abandoned.
 - A key that two entries have landed on finds neither, and converting never ends a collision. `keep_only` hands back every entry that it removes, and `assign_key` removes none.
 - Until the change is abandoned, `collisions` lists as many as you ask for, or all that there are, each once and with exactly the entries that are in it. `progress` counts each entry as what it is, and counts the collisions.
@@ -158,7 +162,7 @@ These are one machine's times from test/large.stet, with Text keys that change t
 - Each refusal gives the right reason, and `finish`'s gives the right number.
 - When `update_by_new` fails with a `NoAnswer`, nothing has changed. If its closure fails with a `NoAnswer`, that same one comes back in a `ClosureFailure`.
 - `convert` and `abandon` move exactly as many entries as they're asked to, or all that remain, except that `convert` does nothing once the change is abandoned. No other call converts more than one, and none moves an entry back until you abandon. After that, no call adds to what has to move back.
-- No lookup, write, ruling, batch or step of a walk panics, and nor does `reinstate`, unless your own function or closure does, or the change has ended.
+- No lookup, write, rename, ruling, batch or step of a walk panics, and nor does `reinstate`, unless your own function or closure does, or the change has ended.
 
 ### Where the proofs stop
 They're checked for Text old keys, Int new keys and Int values, with any table as the key function (proved.stet). For `update` and `update_by_new`, they use closures that assign a value or add to it, and may then fail with a type of their own. For `update_by_new`, one also assigns and then fails with any `NoAnswer`. They count the entries that a call moves, and say nothing of the time or memory that it takes.
@@ -168,8 +172,8 @@ Your own program doesn't inherit them. If it says `must not panic`, its release 
 `stet prove` also proves the package as the demo and test/large.stet use it. If one of those doesn't call a method, it lists that method's proof steps as "not proved, since this program doesn't build their code". That's only about that program, since proved.stet calls every method. But each program in this folder has to call `begin_walk`, or the prover can't read the function that a walk copies with. An importer needn't.
 
 ## What's only tested
-- **Pauses,** with Int keys and values. On 100,000 entries, test/work.sh checks that each kind of call, given a small batch or a small collision to list, takes no more work than converting about 30 entries, and that setting up the new tables takes under 2% of the work of converting them all. tests/memory.tests checks that `new` asks for no memory beyond the new tables' room, and that converting without collisions, `finish` and `abandon` ask for none. So no table is copied, rebuilt or grown there.
-- **What a walk copies.** tests/memory.tests checks that `begin_walk` asks for no memory, and that each value is copied once, at its page or by the first call that writes or removes it before then.
+- **Pauses,** with Int keys and values. On 100,000 entries, test/work.sh checks that each kind of call, given a small batch or a small collision to list, takes no more work than converting about 30 entries, and that setting up the new tables takes under 2% of the work of converting them all. tests/memory.tests checks that `new` asks for no memory beyond the new tables' room, and that converting or renaming without collisions, `finish` and `abandon` ask for none. So no table is copied, rebuilt or grown there.
+- **What a walk copies.** tests/memory.tests checks that `begin_walk` asks for no memory, and that each value is copied once, at its page or by the first call that writes, renames or removes it before then.
 - **That a change holds no memory once it has ended,** nor a walk once it's over or stopped (tests/memory.tests).
 - **Other types of key and value,** including values that can't be copied. tests/model.tests compares generated calls with a plain list.
 - **That a closure's own `ClosureFailure` comes back whole,** as when one `update_by_new` is inside another.
