@@ -148,26 +148,51 @@ These are one machine's times from test/large.stet, with Text keys that change t
 | For comparison, a plain `Map`'s longest insert | 4 ms | 160 ms |
 
 ## What's proved
-- No entry is ever in two places. Converting, a refused call and each batch of abandoning leave every value as it was, and a write or a removal leaves every other entry's value and new key alone.
-- Until the change is abandoned, a converted entry's new key is the one that your function gives for its current value, or the one that you assigned or reinstated. An assigned key lasts until a write changes what your function gives for its entry, the entry is removed or you assign it another. After such a write the entry has the function's key, and only a new ruling or `reinstate` can assign it one again.
-- What's written through either key is then read through the old key, and through the new one unless that's in a collision or the change is abandoned. An update is applied once, to the entry's current value. Both hold even if its closure fails after it has written.
-- A rename adds, loses and overwrites no entry, changes no value and leaves every other entry's keys alone. It succeeds exactly when the entry exists and no other has the second name, and a refusal changes nothing. It converts its entry, or nothing once the change is abandoned. Unless it changes what your function gives, the entry keeps its assigned key, and renaming one that has already landed neither ends a collision nor starts one.
-- A miss by new key is called definite exactly when no entry is unconverted and none has that key, unless the change is abandoned.
-- A key that two entries have landed on finds neither, and converting never ends a collision. `keep_only` hands back every entry that it removes, and `assign_key` removes none.
-- Until the change is abandoned, `collisions` lists as many as you ask for, or all that there are, each once and with exactly the entries that are in it. `progress` counts each entry as what it is, and counts the collisions.
-- `finish` succeeds exactly when nothing is unconverted or in a collision, no walk is open and the change isn't abandoned. Its `Map` has every entry under its new key, and nothing else. `abandon`'s has every entry under its old key, and nothing else.
-- A walk that reaches its end has given every entry of the moment when it began exactly once, with the value and assigned key that it then had, and nothing else, whatever calls came between its pages. One that began after abandoning gives no assigned keys.
-- No call between pages adds to the records that a walk has left, and each page gives as many as you ask for, or all that remain. The walk is over exactly when none remain. Beginning, paging and stopping change no entry and convert none.
-- `reinstate` puts its entry under that key, and leaves every value and every other entry's key alone. Once a change that was started again as above has converted everything, each entry has the value and assigned key that it had when the walk began, and the new key that it had or would have converted to. That's for a walk that began before any abandoning. Saving and loading the records is up to you.
-- Each refusal gives the right reason, and `finish`'s gives the right number.
-- When `update_by_new` fails with a `NoAnswer`, nothing has changed. If its closure fails with a `NoAnswer`, that same one comes back in a `ClosureFailure`.
-- `convert` and `abandon` move exactly as many entries as they're asked to, or all that remain, except that `convert` does nothing once the change is abandoned. No other call converts more than one, and none moves an entry back until you abandon. After that, no call adds to what has to move back.
-- No lookup, write, rename, ruling, batch or step of a walk panics, and nor does `reinstate`, unless your own function or closure does, or the change has ended.
+These are proved for Text old keys, Int new keys and Int values, with any table as the key function. What they say about new keys, assigned keys and collisions holds until you abandon the change. After that, every lookup, write or removal by new key is refused.
+
+**Entries and keys**
+- No entry is ever doubled. Converting, a refused call and each batch of abandoning leave every value as it was.
+- A write or a removal leaves every other entry's value and new key alone.
+- What you write through either key, you then read through the old key, and through the new one unless it's in a collision. An update is applied once, to the entry's current value. Both hold even if its closure fails after it has written.
+- A converted entry is under the key that your function gives for its current value, or the one that you assigned or reinstated.
+- An assigned key lasts until you replace it, remove the entry or write something that changes what your function gives for it. After such a write the entry has the function's key, and the assignment doesn't come back.
+- A miss by new key is called definite exactly when no entry is unconverted and none has that key.
+
+**Renaming**
+- A rename succeeds exactly when the entry exists and no other has the second name. A refusal changes nothing.
+- It adds, loses and overwrites no entry, changes no value and leaves every other entry's keys alone. It converts its entry, unless the change is abandoned.
+- If your function gives the same key under both names, the entry keeps its assigned key. If it had already converted, no collision starts or ends.
+
+**Collisions**
+- A key that two entries have landed on finds neither, and converting never ends a collision.
+- `keep_only` hands back every entry that it removes, and `assign_key` removes none.
+- `collisions` lists as many as you ask for, or all that there are, each once and with exactly the entries that are in it.
+
+**Batches and endings**
+- `convert` and `abandon` move exactly as many entries as you ask for, or all that remain. No other call converts more than one.
+- No entry moves back until you abandon. After that, `convert` does nothing, and no call adds to what has to move back.
+- All of `progress`'s counts are right until you abandon. After that, its total and its count of unconverted entries are proved, and the rest is only tested.
+- `finish` succeeds exactly when nothing is unconverted or in a collision, no walk is open and the change isn't abandoned.
+- `finish`'s `Map` has every entry under its new key, and `abandon`'s has every entry under its old key. Neither has anything else.
+
+**Walks and restarts**
+- A walk that reaches its end has given exactly the entries that were there when it began, each once, with the value and assigned key that it had then. That holds whatever you do between pages. A walk that begins after abandoning gives no assigned keys.
+- Each page gives as many records as you ask for, or all that remain, and no call adds to those. The walk is over exactly when none remain.
+- Beginning a walk, paging and stopping change no entry and convert none.
+- `reinstate` puts its entry under that key, and leaves every value and every other entry's key alone.
+- Starting again from a walk restores every entry's value and assigned key. Once converted, each entry has the new key that it had, or would have converted to. For that, the walk has to begin before any abandoning, and you have to use the same function and reinstate every key before you use the map. Saving and loading the records is up to you.
+
+**Refusals and panics**
+- Each refusal gives the right reason, and `finish`'s gives the right number. One case is only tested: that `update_by_new` refuses with `:not_yet_known`, and doesn't report that as your closure's failure.
+- When `update_by_new` fails with a `NoAnswer`, nothing has changed. If your closure fails with a `NoAnswer`, that same one comes back in a `ClosureFailure`. This doesn't carry over to a helper of yours that takes a closure with just `fails E` (see Calls). If its callers try again after a `NoAnswer`, they may write twice.
+- No lookup, write, rename, ruling, reinstating, batch or step of a walk panics, unless your own function or closure does, the change has ended or a `limit` is out of range. A `limit` is a `Size`, from 0 to 2^56, so a negative one or `Int.max_value()` panics.
 
 ### Where the proofs stop
-They're checked for Text old keys, Int new keys and Int values, with any table as the key function (proved.stet). For `update` and `update_by_new`, they use closures that assign a value or add to it, and may then fail with a type of their own. For `update_by_new`, one also assigns and then fails with any `NoAnswer`. They count the entries that a call moves, and say nothing of the time or memory that it takes.
+The proofs about `update` and `update_by_new` cover a few closures, and not every one that you could write. Those assign a value or add to it, and may then fail with a type of their own. For `update_by_new`, one also assigns and then fails with any `NoAnswer`. They're in proved.stet.
 
-Your own program doesn't inherit them. If it says `must not panic`, its release is rejected at calls such as `put` and `convert`. Use `must only panic explicitly`, and put `claim never panics` on the functions that make those calls.
+The proofs count the entries that a call moves, and say nothing of the time or memory that it takes.
+
+Your own program doesn't inherit the proofs. If it says `must not panic`, its release is rejected at calls such as `put` and `convert`. Use `must only panic explicitly`, and put `claim never panics` on the functions that make those calls.
 
 `stet prove` also proves the package as the demo and test/large.stet use it. If one of those doesn't call a method, it lists that method's proof steps as "not proved, since this program doesn't build their code". That's only about that program, since proved.stet calls every method. But each program in this folder has to call `begin_walk`, or the prover can't read the function that a walk copies with. An importer needn't.
 
