@@ -26,3 +26,26 @@ These could hurt a user, worst first. README.md or NOTES.md already allows the f
 - **`progress`'s counts of converted and set-aside entries, and of collisions,** are proved only until the change is abandoned.
 
 README.md now says each of these. I found no slip for its other sentences.
+
+## 2027-01-09, at 508cda4 (a second review of the same code)
+**No bug found.** I looked where the review above didn't: other targets, several callers, and copies of a change.
+
+### What I tried
+All of it was from programs that import the package. None is committed.
+- **Other targets, and larger maps.** I compared random calls with a model of my own, in 4,108 runs on 3 to 70,000 entries, as a native build, a release, JavaScript and Wasm. New keys lay near both ends of Int and near 2^53, and names had emoji and `__proto__`. Each page went through JSON, and each whole walk started a new change. I also copied the change midway, with walks open, and went on with the copy or the original. Neither disturbed the other.
+- **Four cores on one locked change,** making 800,000 transfers, renames, batches and walks. All 57 backups had every account once and the right total, and `finish` had that total too.
+- **Values with a cleanup.** No move, rename or ruling dropped one, and each was dropped once in the end.
+- **Times,** for renaming and renumbering one entry again and again, new keys up to 2^40 apart, maps that had been emptied, and sizes at and just under 2^20. None was slow.
+
+### For the owner to decide
+These could hurt a user, worst first. The six above still stand. 8/20 is number 8 with balance 20.
+
+1. **Two backup jobs can spoil each other's backup without warning.** The map has Ann, Bo, Cy and Di. Job A begins a walk, and a page of 1 gives Di. Job B is refused with `:already_open`, calls `stop_walk` as it gives up, and tries again. Its page of 2 gives Di and Cy. A's next page of 2 gives Bo and Ann, and says that it's over. So A keeps a backup with no Cy. Each walk did keep rule 15, but A can't tell that its own was replaced. README.md says "Stop a walk that you give up on", and doesn't warn of this. Should a walk belong to the caller who began it?
+2. **`keep_only` can remove an entry that the person ruling never saw.** `collisions` lists Bo 8/20 and Cy 8/30. Before I rule, a batch converts Di, who is 8/900. `keep_only("bo")` then removes Di too. Or Bo's number changes to Ed's 9 meanwhile, and it removes Ed and leaves Cy. They're handed back, but code like the demo's adds all that's handed back to the winner's balance. Should a ruling name its rivals, and be refused if they've changed?
+3. **README.md's loop of batches never ends once the change is abandoned.** I convert 5 of 10 and call `abandon(1)`. `while accounts.progress().unconverted > 0 { accounts.convert(1000) }` was still going after a million turns, since `convert` then does nothing. Once the map has been handed back, the same loop would panic. A job that converts in the background has to look at `stage`, but only paging code is told so, in NOTES.md. Should the example do that?
+4. **One entry that the function panics on stops every later batch.** The function can't fail, so `else panic` is the short way to write one for an account with no number. With 1 such entry of 10, in `shared_state` so that the program survives, six calls of `convert(1)` converted 2. The other four all panicked on that entry, and nothing says which it is.
+5. **Ruling on a large collision one entry at a time takes quadratic time.** 100,000 accounts all have number 0. Calling `collisions(1)` and then `assign_key` until none is left, as test/large.stet does for pairs, takes 95 s. Listing it once takes 0.05 s. README.md gives the cost of a listing, but there's no way to ask for part of one.
+6. **README.md's list of pauses (rule 8) holds only for a native build, and a change that isn't copied.** A plain `Map` pays for the same things, so I haven't counted these as bugs. Should README.md mention them?
+   - In `shared_state`, where Stet's guide puts a server's accounts, every write copies the whole change. That's 4 ms a write at 100,000 entries, and 56 ms at 1 million.
+   - In JavaScript, at 1 million entries, the longest `convert(100)` took 150 to 210 ms, `rename` 50 to 90 ms and `abandon(100)` 90 ms. The median for each is under 0.2 ms, and such pauses come back several times in a change.
+   - A copy, such as one that `tasks.isolated` returns, can pause again partway through its batches: 25 to 53 ms at 10 million entries, where the original's longest after setting up is 5 ms.
