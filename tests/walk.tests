@@ -124,6 +124,24 @@ test "one walk is open at a time, and it's the last thing that holds up completi
   expect map.finish().keys().sorted() == [7, 8]
 }
 
+fn four_accounts() -> Accounts {
+  converted([("ann", 7, 50), ("bo", 8, 20), ("cy", 9, 30), ("di", 10, 40)])
+}
+
+test "a job whose walk was stopped gets no page of the next job's" {
+  var map = four_accounts()
+  map.begin_walk()
+  _ = map.next_page(1)
+
+  expect map.begin_walk() fails :already_open
+  map.stop_walk()
+  map.begin_walk()
+  _ = map.next_page(2)
+
+  // This is the first job again.
+  expect map.next_page(2) fails :not_open
+}
+
 test "a walk goes on while entries move back, and doesn't hold that up" {
   var map = converted([("ann", 8, 0), ("bo", 8, 0), ("cy", 10, 30)])
   map.assign_key("bo", 9)
