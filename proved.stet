@@ -217,7 +217,8 @@ pub fn make_call(edit map: Numbered, call: Call) {
 
 pub type Backup = List<Record<Text, Int, Int>>
 
-// Begins a walk and makes any calls at all. If a page ends the walk, returns all that it gave.
+// Begins a walk, and then anyone makes any calls at all, even to stop it and begin others. If a
+// page says that the walk is over, returns all that it gave.
 pub fn whole_walk(edit map: Numbered, calls: [Call]) -> Backup? {
   require map.stage is not :ended
   claim if succeeds and result is some(backup) { is_backup_of(backup, old map) }
@@ -226,15 +227,14 @@ pub fn whole_walk(edit map: Numbered, calls: [Call]) -> Backup? {
   spec start = map
   var backup = Backup()
   for call in calls {
-    invariant map.stage is not :ended and map.is_walking() and map.gave(start, backup)
+    invariant map.stage is not :ended and (not map.is_walking() or map.gave(start, backup))
 
     match call {
       :next_page(limit) => {
-        page = map.next_page(limit)
+        page = map.next_page(limit) catch _ { continue }
         backup.extend(page.records)
         if page.is_over { return backup }
       }
-      :stop_walk => return none
       else => make_call(edit map, call) catch _ {}
     }
 
