@@ -18,7 +18,7 @@ None.
 12. A ruling keeps one entry, or gives one a different key.
 13. When an update by new key tells me that it was refused, nothing was written. I can tell a refusal from my closure's own failure, whatever its type, and I get that failure whole.
 14. An entry is under the key that my function gives for its current value, unless I assigned or reinstated another and no write since has changed what the function gives.
-15. A walk that reaches its end has given every entry of the moment when it began exactly once, as it then was, and nothing else.
+15. A walk that tells me it's over has given me every entry of the moment when it began exactly once, as it then was, and nothing else, whatever other callers did.
 16. No amount of writing between pages can keep a walk from ending.
 17. A walk converts nothing, changes no entry and never holds up abandoning.
 18. Beginning a walk copies no entry, and a value is copied ahead of its page only by a call that writes or removes it. A walk holds no memory once it's over or stopped.
@@ -37,7 +37,7 @@ None.
 - `abandon(0)` gives up the change without moving anything. If there's nothing to move back, it returns the Map at once, so its result mustn't be discarded.
 - The page that gives a walk's last record says that it's over. A walk of an empty map stays open until its first page, which ends it even if it's a page of 0.
 - A reinstated key counts as assigned, even if it's the key that the function gives, so a walk that begins later shows it.
-- Once the map has been handed back, `next_page` and `stop_walk` panic, as every call on an ended change does. Code that pages while other code abandons has to look at `stage` first.
+- Once the map has been handed back, `next_page`, `stop_walk` and `stop_any_walk` panic, as every call on an ended change does, even for a walk that was already over. Code that pages while other code abandons has to look at `stage` first.
 - If my function reads the old key, a rename can change what it gives. As with any such write, the entry then moves, into a collision or out of one, and its assignment ends.
 - A walk gives an entry under the old key that it had when the walk began, however it's been renamed since.
 - While a change is being abandoned, a rename doesn't move its entry back, so `progress` stays as it was.

@@ -49,7 +49,8 @@ demo/main.stet is a longer example, which merges two entries, handles each kind 
 | `collisions(limit)`, `colliding_on(new)` | List what's waiting for a ruling. |
 | `keep_only(old)` | Rules for one entry, and removes and returns its rivals. |
 | `assign_key(old, new)` | Rules that an entry gets a different new key. See below for how long that lasts. |
-| `begin_walk()`, `next_page(limit)`, `stop_walk()` | List the entries in pages, as they stood when the walk began. |
+| `begin_walk()`, `next_page(walk, limit)`, `stop_walk(walk)` | List the entries in pages, as they stood when the walk began. `walk` is the `WalkId` that `begin_walk` returned. |
+| `stop_any_walk()` | Stops whichever walk is open, in case the job that began it has died. |
 | `reinstate(old, new)` | Puts back an assigned key after a restart. |
 | `finish()` | Drops the old keys, and returns a `Map` by new key. It fails while any collision or unconverted entry remains, or else with `:walk_open` while a walk is open. |
 | `abandon(limit)` | Gives up for good, and moves a batch back. Call it until it returns a `Map` by old key. Old keys work meanwhile. |
@@ -97,9 +98,9 @@ fn main() {
 
   // A real program would write each page to a file, and keep that only once the walk is over.
   var backup = List<Record<Text, Int, Account>>()
-  accounts.begin_walk()
+  walk = accounts.begin_walk()
   loop {
-    page = accounts.next_page(1)
+    page = accounts.next_page(walk, 1)
     backup.extend(page.records)
     if page.is_over { break }
 
@@ -121,16 +122,18 @@ fn main() {
 ```
 
 - **Pages** have at most `limit` records, in no promised order. Go by `is_over`, and not by a page's size. The page that says so may have records too.
-- **One walk is open at a time,** until a page says that it's over or you call `stop_walk`. `begin_walk` fails with `:already_open` meanwhile, and `next_page` fails with `:not_open` when there's none. `stop_walk` then does nothing.
+- **One walk is open at a time,** until a page says that it's over or it's stopped. `begin_walk` fails with `:already_open` meanwhile.
+- **A walk belongs to whoever began it.** Once it's over or stopped, `next_page` fails with `:not_open` and `stop_walk` does nothing, even while another walk is open. So if someone's `stop_any_walk` stops yours, your next page is refused, and you have to drop your records and begin again. Share an id only with code that saves to the same backup, since each record is given once.
+- **Walks of different changes aren't told apart.** Use an id only with the change that gave it, since in another it may mean someone else's walk. A copy of a change counts as another, though a walk that was open goes on in both under its id.
 - **Stop a walk that you give up on,** say because a page couldn't be saved. An open walk holds up `finish`. It also keeps a copy of each value that's written, renamed or removed before its page, and the keys of the entries that have moved. It copies no other value ahead of its page, and holds no memory once it's over or stopped.
-- **Abandoning** isn't held up. A walk goes on while entries move back, and is dropped when `abandon` returns the `Map`. The change has then ended, so `next_page` and `stop_walk` panic as every call does. A walk that begins after abandoning shows no assigned keys.
+- **Abandoning** isn't held up. A walk goes on while entries move back, and is dropped when `abandon` returns the `Map`. The change has then ended, so paging and stopping panic as every call does. A walk that begins after abandoning shows no assigned keys.
 - **Only values that can be copied** can be walked. For others, `begin_walk` and `next_page` don't compile.
 - **`reinstate`** gives an entry a key, and converts that entry alone. It needs no collision, and if the key is taken, the entries collide. The key lasts as an assigned one does, going by the entry's value at that moment, so reinstate before you write. It fails with `:abandoned`, or else `:no_such_entry`, and then changes nothing.
 
 ## Pauses
 No call converts more entries than you ask it to. Only these take time in proportion to the map's size, as a plain `Map` does when it grows: the one that sets up the new tables when a few entries have reached them, one that makes a table grow because entries were added, set aside, assigned keys or had them reinstated, and the one that ends the change, which frees the keys and tables that are no longer needed, and whatever your function holds. Listing a collision, or `keep_only`, takes time in proportion to that collision's size.
 
-A walk adds two pauses. Its own tables start empty, and grow in the calls that move, write or remove entries which it has yet to give, batches included. They're freed by its last page, by `stop_walk` or by the `abandon` that drops it. Otherwise a page takes time in proportion to the number that you ask for.
+A walk adds two pauses. Its own tables start empty, and grow in the calls that move, write or remove entries which it has yet to give, batches included. They're freed by its last page, by the call that stops it or by the `abandon` that drops it. Otherwise a page takes time in proportion to the number that you ask for.
 
 These are one machine's times from test/large.stet, with Text keys that change to Ints.
 

@@ -4,7 +4,7 @@
 // The claims that no call panics are here because `must only panic explicitly` in rekey.stet would
 // stop an importer's release, which doesn't prove the claims that rule the panics out.
 
-import ./rekey { ChangingMap, ClosureFailure, NoAnswer, Record }
+import ./rekey { ChangingMap, ClosureFailure, NoAnswer, Record, WalkId }
 
 pub type Numbered = ChangingMap<Text, Int, Int>
 
@@ -173,8 +173,9 @@ pub type Call =
   | assign_key(Text, Int)
   | reinstate(Text, Int)
   | begin_walk
-  | next_page(Size)
-  | stop_walk
+  | next_page(WalkId, Size)
+  | stop_walk(WalkId)
+  | stop_any_walk
   | finish
   | abandon(Size)
 
@@ -182,7 +183,8 @@ pub type Call =
 pub fn make_call(edit map: Numbered, call: Call) {
   require map.stage is not :ended
   claim never panics
-  claim if (old map).is_walking() and call is not (:next_page(_) | :stop_walk) {
+  claim if (old map).is_walking()
+      and call is not (:next_page(_, _) | :stop_walk(_) | :stop_any_walk) {
     map.stage is :ended or map.has_same_walk(old map)
   }
 
@@ -207,9 +209,10 @@ pub fn make_call(edit map: Numbered, call: Call) {
     :keep_only(name) => _ = map.keep_only(name)
     :assign_key(name, number) => map.assign_key(name, number)
     :reinstate(name, number) => map.reinstate(name, number)
-    :begin_walk => map.begin_walk()
-    :next_page(limit) => _ = map.next_page(limit)
-    :stop_walk => map.stop_walk()
+    :begin_walk => _ = map.begin_walk()
+    :next_page(walk, limit) => _ = map.next_page(walk, limit)
+    :stop_walk(walk) => map.stop_walk(walk)
+    :stop_any_walk => map.stop_any_walk()
     :finish => _ = map.finish()
     :abandon(limit) => _ = map.abandon(limit)
   }
@@ -223,15 +226,16 @@ pub fn whole_walk(edit map: Numbered, calls: [Call]) -> Backup? {
   require map.stage is not :ended
   claim if succeeds and result is some(backup) { is_backup_of(backup, old map) }
 
-  map.begin_walk()
+  walk = map.begin_walk()
   spec start = map
   var backup = Backup()
-  for call in calls {
-    invariant map.stage is not :ended and (not map.is_walking() or map.gave(start, backup))
+  for at, call in calls {
+    invariant map.stage is not :ended and map.walks_since(walk) <= at
+    invariant if map.is_open(walk) { map.gave(start, backup) }
 
     match call {
-      :next_page(limit) => {
-        page = map.next_page(limit) catch _ { continue }
+      :next_page(paged, limit) if paged == walk => {
+        page = map.next_page(walk, limit) catch _ { continue }
         backup.extend(page.records)
         if page.is_over { return backup }
       }

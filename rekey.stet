@@ -13,6 +13,7 @@ pub type ChangingMap<Old: Key + Copy + Owned, New: Key + Copy + Owned, V: Owned>
   scheme: Scheme<Old, New, V>,
   entries: Entries<Old, New, V>,
   walk: Walk<Old, New, V>,
+  latest_walk: WalkId = WalkId { serial: 0 },  // If a walk is open, it's this one.
   pub readonly stage: Stage = :changing,
 }
   // No entry is left under a stale key.
@@ -94,9 +95,11 @@ pub type ChangingMap<Old: Key + Copy + Owned, New: Key + Copy + Owned, V: Owned>
   }
 
   // Whatever is done between pages, a walk has the same records left to give.
-  claim every pub method except [begin_walk, next_page, stop_walk] {
+  claim every pub method except [begin_walk, next_page, stop_walk, stop_any_walk] {
     @stage is :ended or @has_same_walk(old self)
   }
+
+  claim every pub method except [begin_walk] { @latest_walk == old @latest_walk }
 
 // A change has ended once it has handed its entries over as a plain Map. Using it after that is a
 // bug, and panics, since a read would miss entries that exist and a write would be lost.
@@ -198,6 +201,9 @@ Unfinished is Shown {
   }
 }
 
+// Says which of a change's walks a call means. Only whoever begins a walk is given its id.
+pub type WalkId { serial: u64 }
+
 // An entry as it stood when a walk began.
 pub data Record<Old, New, V> { old_key: Old, value: V, assigned_key: New? }
 
@@ -210,7 +216,7 @@ WalkRefusal is Shown {
   fn text(self) -> Text {
     match self {
       :already_open => "another walk is still open"
-      :not_open => "no walk is open"
+      :not_open => "that walk isn't open"
     }
   }
 }
@@ -690,12 +696,18 @@ pub fn ChangingMap.reinstate(edit self, take old_key: Old, take new_key: New) fa
 }
 
 // Begins a walk over the entries as they stand now, without copying any. Nothing that happens to
-// them later shows in its pages.
-pub fn ChangingMap.begin_walk<Old, New, V: Owned + Copy>(edit self) fails WalkRefusal {
+// them later shows in its pages. Returns the id that paging and stopping ask for.
+pub fn ChangingMap.begin_walk<Old, New, V: Owned + Copy>(edit self) -> WalkId fails WalkRefusal {
   require @stage is not :ended
   claim succeeds != (old self).is_walking() and (succeeds or fails :already_open)
-  claim if fails { identical(self, old self) } else { @is_walking() and @records_left() == @size() }
+  claim if fails {
+    identical(self, old self)
+  } else {
+    @is_open(result) and @records_left() == @size()
+  }
+
   claim @only_walked(old self)
+  claim if succeeds { result.serial == old @latest_walk.serial +% 1 }
 
   // It owes a record for each entry as it stands, and no others.
   claim every old_key: Old {
@@ -708,13 +720,21 @@ pub fn ChangingMap.begin_walk<Old, New, V: Owned + Copy>(edit self) fails WalkRe
   if @walk.is_open { fail :already_open }
   @walk = Walk.open(shows_assigned_keys: @stage is :changing)
   @entries.begin_roll()
+
+  // Wrapping repeats an id only after 2^64 walks, and lets callers prove that this never panics.
+  @latest_walk = WalkId { serial: @latest_walk.serial +% 1 }
+  @latest_walk
 }
 
-// Returns at most `limit` more of the walk's records, and closes the walk if it has no more.
-pub fn ChangingMap.next_page<Old, New, V: Owned + Copy>(edit self, limit: Size) -> Page<Old, New, V>
-    fails WalkRefusal {
+// Returns at most `limit` more of this walk's records, and closes the walk if it has no more. It's
+// refused if this walk is over or stopped, even while another is open.
+pub fn ChangingMap.next_page<Old, New, V: Owned + Copy>(
+  edit self,
+  walk: WalkId,
+  limit: Size,
+) -> Page<Old, New, V> fails WalkRefusal {
   require @stage is not :ended
-  claim succeeds == (old self).is_walking() and (succeeds or fails :not_open)
+  claim succeeds == (old self).is_open(walk) and (succeeds or fails :not_open)
   claim if fails { identical(self, old self) } else { @gave(old self, result.records) }
   claim @only_walked(old self)
 
@@ -725,22 +745,32 @@ pub fn ChangingMap.next_page<Old, New, V: Owned + Copy>(edit self, limit: Size) 
       and result.is_over != @is_walking()
   }
 
-  if not @walk.is_open { fail :not_open }
+  if not @walk.is_open or walk != @latest_walk { fail :not_open }
   var records = List<Record<Old, New, V>>()
   for done in 0..min(limit, @entries.roll.size()) {
-    invariant records.size == done and @is_walking() and @only_walked(old self)
+    invariant records.size == done and @is_open(walk) and @only_walked(old self)
     invariant @gave(old self, records)
 
     records.push(@next_record())
   }
 
   is_over = @entries.roll.size() == 0
-  if is_over { @stop_walk() }
+  if is_over { @stop_walk(walk) }
   Page { records, is_over }
 }
 
-// Closes the walk, if one is open, and frees all that it held.
-pub fn ChangingMap.stop_walk(edit self) {
+// Closes this walk, and frees all that it held. If it's already over or stopped, nothing changes,
+// even while another is open.
+pub fn ChangingMap.stop_walk(edit self, walk: WalkId) {
+  require @stage is not :ended
+  claim @only_walked(old self)
+  claim if (old self).is_open(walk) { not @is_walking() } else { identical(self, old self) }
+
+  if @walk.is_open and walk == @latest_walk { @stop_any_walk() }
+}
+
+// Stops whichever walk is open, if any. This is for when whoever began it has gone.
+pub fn ChangingMap.stop_any_walk(edit self) {
   require @stage is not :ended
   claim not @is_walking() and @only_walked(old self)
 
@@ -996,6 +1026,15 @@ pub spec fn ChangingMap.assigned_key_of(self, old_key: Old) -> New? {
 }
 
 pub spec fn ChangingMap.is_walking(self) -> Bool { @walk.is_open }
+
+pub spec fn ChangingMap.is_open(self, walk: WalkId) -> Bool {
+  @is_walking() and @latest_walk == walk
+}
+
+// How many walks have begun after this one.
+pub spec fn ChangingMap.walks_since(self, walk: WalkId) -> u64 {
+  @latest_walk.serial -% walk.serial
+}
 
 pub spec fn ChangingMap.records_left(self) -> Int { @entries.roll.size() }
 

@@ -179,7 +179,7 @@ test "values needn't be copyable" {
   expect map.remove("ann")?.number == 1 and map.get_by_new(1)?.number == 1
 
   map.reinstate("anne", 2)
-  map.stop_walk()
+  map.stop_any_walk()
   expect map.update("anne", (edit session) => session.number = 1)
   map.rename("anne", "annie")
   expect map.finish().get(2)?.number == 1
@@ -387,6 +387,7 @@ type Method =
   | begin_walk
   | next_page
   | stop_walk
+  | stop_any_walk
   | finish
   | abandon
 
@@ -412,9 +413,10 @@ fn call(edit map: Accounts, method: Method) {
     :keep_only => _ = map.keep_only("ann")
     :assign_key => map.assign_key("ann", 2)
     :reinstate => map.reinstate("ann", 2)
-    :begin_walk => map.begin_walk()
-    :next_page => _ = map.next_page(1)
-    :stop_walk => map.stop_walk()
+    :begin_walk => _ = map.begin_walk()
+    :next_page => _ = map.next_page(WalkId { serial: 1 }, 1)
+    :stop_walk => map.stop_walk(WalkId { serial: 1 })
+    :stop_any_walk => map.stop_any_walk()
     :finish => _ = map.finish()
     :abandon => _ = map.abandon(1)
   }
@@ -489,7 +491,7 @@ test "each refusal explains itself" {
   expect "{BadRuling.key_taken}".contains("already has that key")
   expect "{Unfinished.walk_open}" == "a walk is still open"
   expect "{WalkRefusal.already_open}" == "another walk is still open"
-  expect "{WalkRefusal.not_open}" == "no walk is open"
+  expect "{WalkRefusal.not_open}" == "that walk isn't open"
   expect "{NotReinstated.abandoned}" == "the change has been abandoned"
   expect "{NotReinstated.no_such_entry}" == "no entry has that old key"
   expect "{NotRenamed.no_such_entry}" == "no entry has that old key"

@@ -42,9 +42,9 @@ fn trial_run(take by_name: Map<Text, Account>) -> Map<Text, Account> {
 // A real program would write each page to a file, and serve requests between pages.
 fn back_up(edit accounts: Accounts) -> Backup {
   var backup = Backup()
-  accounts.begin_walk()
+  walk = accounts.begin_walk()
   loop {
-    page = accounts.next_page(2)
+    page = accounts.next_page(walk, 2)
     backup.extend(page.records)
     if page.is_over { return backup }
   }

@@ -39,6 +39,13 @@ fn time<E>(label: Str, call: fn() -> Bool fails E) fails E {
   )
 }
 
+fn time_once<R: Owned, E>(label: Str, call: fn() -> R fails E) -> R fails E {
+  start = Clock.monotonic()
+  returned = call()
+  Console.print("{label.pad_end(28)} {Clock.monotonic() - start}")
+  returned
+}
+
 fn name_of(number: Int) -> Text { "user-{number}@example.com" }
 
 fn begin(size: Size, take new_key_for: fn(Text, Account) -> Int) -> Accounts {
@@ -114,15 +121,12 @@ fn walk_and_start_again(size: Size) {
   accounts.convert(size / 2)
   for number in 0..size by 10 { accounts.reinstate(name_of(number), -1 - number) }
 
-  time("begin a walk", () => {
-    accounts.begin_walk()
-    false
-  })
+  walk = time_once("begin a walk", () => accounts.begin_walk())
 
   var records = List<Record<Text, Int, Account>>()
   records.reserve(size)
   time("page, batch and 100 writes", () => {
-    Page { records: given, is_over } = accounts.next_page(batch)
+    Page { records: given, is_over } = accounts.next_page(walk, batch)
     records.append(given)
     accounts.convert(batch)
     for amount in List.filled_by(100, at => if at % 2 == 0 { 1 } else { -1 }) {
@@ -132,8 +136,8 @@ fn walk_and_start_again(size: Size) {
     not is_over
   })
 
-  accounts.begin_walk()
-  time("page of {batch} alone", () => not accounts.next_page(batch).is_over)
+  quiet_walk = accounts.begin_walk()
+  time("page of {batch} alone", () => not accounts.next_page(quiet_walk, batch).is_over)
 
   if records.size != size or records.any(record => record.value.balance != 0) {
     panic("a walk lost or doubled an entry, or showed a later write")
@@ -155,20 +159,17 @@ fn walk_and_start_again(size: Size) {
 // This is the most that a walk can hold: every entry moves and is written before the first page.
 fn write_all_and_stop(size: Size) {
   var accounts = begin(size, own_number), left = size
-  accounts.begin_walk()
+  walk = accounts.begin_walk()
   time("update by old key", () => {
     left -= 1
     accounts.update(name_of(left), (edit account) => account.balance += 1) and left > 0
   })
 
-  if accounts.next_page(batch).records.any(record => record.value.balance != 0) {
+  if accounts.next_page(walk, batch).records.any(record => record.value.balance != 0) {
     panic("a walk showed a later write")
   }
 
-  time("stop the walk", () => {
-    accounts.stop_walk()
-    false
-  })
+  time_once("stop the walk", () => accounts.stop_walk(walk))
 }
 
 // Half of the entries start converted, and a tenth have an assigned key.

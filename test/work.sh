@@ -46,17 +46,17 @@ var map = midway()
   map.reinstate(90_000, 40_000); map.new_key_of(90_000) == 40_000
   map.finish() fails :collisions(10_001)
   map.abandon(10) is none
-  map.begin_walk(); map.next_page(10).records.size == 10
-var map = midway(); map.begin_walk(); map.convert(20_000); _ = map.put(0, -1)
-  map.next_page(10).records.size == 10
+  walk = map.begin_walk(); map.next_page(walk, 10).records.size == 10
+var map = midway(); walk = map.begin_walk(); map.convert(20_000); _ = map.put(0, -1)
+  map.next_page(walk, 10).records.size == 10
   map.convert(5); map.progress().unconverted == 19_995
   map.put(-1, -1) is none and map.update(50_000, (edit value) => value = 10_000)
   [10_000, 30_000, 50_000].all(key => map.remove(key) is not none)
   map.reinstate(10_000, 40_000); map.new_key_of(10_000) == 40_000
   for key in [10_000, 30_000, 50_000] { map.rename(key, -key) }; map.peek(-50_000) == 40_000
   map.abandon(5) is none
-var map = midway(); map.begin_walk(); _ = map.next_page(99_990)
-  map.next_page(10).is_over
+var map = midway(); walk = map.begin_walk(); _ = map.next_page(walk, 99_990)
+  map.next_page(walk, 10).is_over
 var map = midway(); _ = map.abandon(30_000)
   map.abandon(10) is none
   map.put(-1, -1) is none and map.update(20_000, (edit value) => value = -1)

@@ -1,15 +1,16 @@
 // Several backup jobs take turns on one change, in any order, while its entries are written.
 
+import rekey { WalkId }
 import ./numbers { Numbers, plain_map, value_as_key }
 
 const size = 4
 
 type Job = a | b | c
 type Small = Int where 0 <= it < size
-type Action = begin | page(Small) | stop | write(Small, u8)
+type Action = begin | page(Small) | stop | stop_any | write(Small, u8)
 
-// The entries as they were when a job began its latest walk, and those that it's been given since.
-data Backup { expected: Map<Int, Int>, given: List<(Int, Int)> = [] }
+// A job's latest walk, the entries as they were when it began, and those that it has given.
+data Backup { walk: WalkId, expected: Map<Int, Int>, given: List<(Int, Int)> = [] }
 
 type Site { map: Numbers, entries: Map<Int, Int>, backups: Map<Job, Backup> = Map() }
 
@@ -17,18 +18,19 @@ type Site { map: Numbers, entries: Map<Int, Int>, backups: Map<Job, Backup> = Ma
 fn Site.take_turn(edit self, job: Job, action: Action) {
   match action {
     :begin => {
-      @map.begin_walk() catch _ { return }
-      @backups[job] = Backup { expected: @entries }
+      walk = @map.begin_walk() catch _ { return }
+      @backups[job] = Backup { walk, expected: @entries }
     }
     :page(limit) => {
       edit backup = @backups.get(job) else return
-      page = @map.next_page(limit) catch _ { return }
+      page = @map.next_page(backup.walk, limit) catch _ { return }
       backup.given.extend(page.records.map(record => (record.old_key, record.value)))
       if page.is_over {
         expect backup.given.sorted() == backup.expected.map((key, value) => (key, value))
       }
     }
-    :stop => @map.stop_walk()
+    :stop => if @backups.get(job) is some(backup) { @map.stop_walk(backup.walk) }
+    :stop_any => @map.stop_any_walk()
     :write(key, value) => {
       @map.put(key, value)
       @entries[key] = value

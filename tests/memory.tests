@@ -1,7 +1,7 @@
 // Copying a map, rebuilding it and growing one of its tables each make the caller wait for every
 // entry. They all ask for memory too, and unlike time that can be counted exactly.
 
-import rekey { ChangingMap }
+import rekey { ChangingMap, WalkId }
 import runtime
 import sim
 import tasks
@@ -60,12 +60,14 @@ test "abandoning moves entries back into the room that they left, and hands that
 test "beginning a walk asks for no memory, and each page only for its own records" {
   var map = begin(size)
   map.convert(size / 2)
-  expect sim.bytes_allocated(() => map.begin_walk()) == 0
+  var begun: WalkId? = none
+  expect sim.bytes_allocated(() => begun = map.begin_walk()) == 0
 
-  first = sim.bytes_allocated(() => _ = map.next_page(10))
+  walk = try begun
+  first = sim.bytes_allocated(() => _ = map.next_page(walk, 10))
   expect first < 2000
   for _ in 1..size / 10 {
-    expect sim.bytes_allocated(() => _ = map.next_page(10)) == first
+    expect sim.bytes_allocated(() => _ = map.next_page(walk, 10)) == first
   }
 }
 
@@ -76,17 +78,17 @@ type Files = ChangingMap<Int, Int, List<u8>>
 
 fn in_pairs(old_key: Int, _contents: List<u8>) -> Int { old_key / 2 }
 
-fn eight_files_in_a_walk() -> Files {
+fn eight_files_in_a_walk() -> (Files, WalkId) {
   by_old = Map.of(List.filled_by(8, key => key), key => (key, List.filled(file_size, u8(0))))
-  var files = Files.new(by_old, in_pairs)
-  expect copies(() => files.begin_walk()) == 0
-  files
+  var files = Files.new(by_old, in_pairs), walk: WalkId? = none
+  expect copies(() => walk = files.begin_walk()) == 0
+  (files, walk else never)
 }
 
 fn copies<E>(work: fn() fails E) -> Int fails E { sim.bytes_allocated(work) / file_size }
 
 test "a call that only moves entries copies no value for a walk" {
-  var files = eight_files_in_a_walk()
+  var (files, walk) = eight_files_in_a_walk()
   expect copies(() => {
     files.touch(0)
     files.reinstate(2, 0)
@@ -96,11 +98,11 @@ test "a call that only moves entries copies no value for a walk" {
     expect files.abandon(7) is none
   }) == 0
 
-  expect copies(() => _ = files.next_page(8)) == 8
+  expect copies(() => _ = files.next_page(walk, 8)) == 8
 }
 
 test "a walk copies each value once, at its first write or removal or else at its page" {
-  var files = eight_files_in_a_walk()
+  var (files, walk) = eight_files_in_a_walk()
   files.convert(8)
   expect copies(() => {
     for _ in 0..3 { expect files.update(0, (edit contents) => contents[0] += 1) }
@@ -109,11 +111,11 @@ test "a walk copies each value once, at its first write or removal or else at it
   expect copies(() => _ = files.put(1, [])) == 1
   expect copies(() => _ = files.remove(2)) == 1
   expect copies(() => _ = files.keep_only(4)) == 1
-  expect copies(() => _ = files.next_page(8)) == 4
+  expect copies(() => _ = files.next_page(walk, 8)) == 4
 }
 
 test "a walk copies a value at its first rename, unless that's refused or keeps the name" {
-  var files = eight_files_in_a_walk()
+  var (files, walk) = eight_files_in_a_walk()
   expect copies(() => {
     expect files.rename(0, 1) fails :name_taken
     files.rename(0, 0)
@@ -123,13 +125,13 @@ test "a walk copies a value at its first rename, unless that's refused or keeps 
     for (from, to) in [(0, 8), (8, 0), (0, 9)] { files.rename(from, to) }
   }) == 1
 
-  expect copies(() => _ = files.next_page(8)) == 7
+  expect copies(() => _ = files.next_page(walk, 8)) == 7
 }
 
 test "a write copies nothing if the walk has given its entry, or never will" {
-  var files = eight_files_in_a_walk()
+  var (files, walk) = eight_files_in_a_walk()
   files.put(8, List.filled(file_size, u8(0)))
-  given = files.next_page(1).records[0].old_key
+  given = files.next_page(walk, 1).records[0].old_key
   expect copies(() => {
     for key in [given, 8] { expect files.update(key, (edit contents) => contents[0] = 1) }
   }) == 0
@@ -170,6 +172,8 @@ fn churn(edit map: Numbers) {
   map.reinstate(2, 0)
 }
 
+type WalkEnding = last_page | stop_walk | stop_any_walk
+
 test "a walk holds no memory once it's over or stopped" {
   without_walk = bytes_held(() => {
     var map = begin(size)
@@ -177,12 +181,17 @@ test "a walk holds no memory once it's over or stopped" {
     map
   })
 
-  is_stopped = each(false, true)
+  ending = each(WalkEnding.all)
   expect bytes_held(() => {
     var map = begin(size)
-    map.begin_walk()
+    walk = map.begin_walk()
     churn(edit map)
-    if is_stopped { map.stop_walk() } else { expect map.next_page(size).is_over }
+    match ending {
+      :last_page => expect map.next_page(walk, size).is_over
+      :stop_walk => map.stop_walk(walk)
+      :stop_any_walk => map.stop_any_walk()
+    }
+
     map
   }) == without_walk
 }
@@ -190,7 +199,7 @@ test "a walk holds no memory once it's over or stopped" {
 test "a walk is dropped when the map is handed back" {
   expect bytes_held(() => {
     var map = begin(size)
-    map.begin_walk()
+    _ = map.begin_walk()
     churn(edit map)
     while map.abandon(100) is none {}
     map

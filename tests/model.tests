@@ -1,6 +1,6 @@
 // Runs generated calls on a ChangingMap and on a plain list, and compares all that they answer.
 
-import rekey { ChangingMap, ClosureFailure, NoAnswer, Progress, Record, Unfinished }
+import rekey { ChangingMap, ClosureFailure, NoAnswer, Progress, Record, Unfinished, WalkId }
 
 // With so few keys, steps often name the same entry, and entries often collide.
 type Name = ann | bo | cy | di | ed
@@ -26,6 +26,9 @@ type Step =
   | begin_walk
   | next_page(Limit)
   | stop_walk
+  | stop_any_walk
+  | page_earlier_walks(Limit)
+  | stop_earlier_walks
 
 type Accounts = ChangingMap<Name, Int, Account>
 
@@ -84,11 +87,13 @@ fn failing_update_by_new(edit map: Accounts, key: Int, account: Account, cause: 
 // The model stores no index and no collisions. It searches its rows for each answer.
 data Row { name: Name, account: Account, is_converted: Bool = false, assigned: Int? = none }
 
-// A walk is a copy of all the records, from which each page strikes out those that it gives.
+// A walk is a copy of all the records, from which each page strikes out those that it gives. If one
+// is open, it has the last of the ids.
 data Model {
   rows: List<Row>,
   is_abandoned: Bool = false,
   walk: List<Record<Name, Int, Account>>? = none,
+  walk_ids: List<WalkId> = [],
 }
 
 type Answer = found(Name) | missing | refused(NoAnswer)
@@ -138,6 +143,8 @@ fn Model.records(self) -> List<Record<Name, Int, Account>> {
     Record { old_key: row.name, value: row.account, assigned_key }
   })
 }
+
+fn Model.earlier_walks(self) -> [WalkId] { @walk_ids.first_items(max(@walk_ids.size - 1, 0)) }
 
 fn Model.touch(edit self, name: Name) {
   if edit @rows.first_where(row => row.name == name) is some(row) { row.is_converted = true }
@@ -277,13 +284,19 @@ fn take_step(edit map: Accounts, edit model: Model, step: Step) {
       model.touch(name)
     }
     :begin_walk => if model.walk is none {
-      map.begin_walk()
+      model.walk_ids.push(map.begin_walk())
       model.walk = model.records()
     } else {
       expect map.begin_walk() fails :already_open
     }
-    :next_page(limit) => if edit model.walk is some(owed) {
-      page = map.next_page(limit)
+    :next_page(limit) => {
+      walk = model.walk_ids.last() else return
+      edit owed = model.walk else {
+        expect map.next_page(walk, limit) fails :not_open
+        return
+      }
+
+      page = map.next_page(walk, limit)
       expect page.records.size == min(limit, owed.size)
       for record in page.records {
         expect owed.has(record)
@@ -292,12 +305,20 @@ fn take_step(edit map: Accounts, edit model: Model, step: Step) {
 
       expect page.is_over == owed.is_empty()
       if page.is_over { model.walk = none }
-    } else {
-      expect map.next_page(limit) fails :not_open
     }
     :stop_walk => {
-      map.stop_walk()
+      map.stop_walk(model.walk_ids.last() else return)
       model.walk = none
+    }
+    :stop_any_walk => {
+      map.stop_any_walk()
+      model.walk = none
+    }
+    :page_earlier_walks(limit) => {
+      for walk in model.earlier_walks() { expect map.next_page(walk, limit) fails :not_open }
+    }
+    :stop_earlier_walks => {
+      for walk in model.earlier_walks() { map.stop_walk(walk) }
     }
   }
 }
@@ -405,7 +426,8 @@ test "a walk gives what the model had when it began" (
     :assign_key(:bo, 2),
   ]
   var (map, model) = after_steps(start, rulings + before + [:stop_walk])
-  for at, step in [Step.begin_walk] + during.filter(step => step is not :stop_walk) {
+  for at, step in [Step.begin_walk]
+      + during.filter(step => step is not (:stop_walk | :stop_any_walk)) {
     if abandon_at is some(first) and at >= first and map.size() - map.progress().unconverted > 1 {
       expect map.abandon(1) is none
       model.is_abandoned = true
@@ -451,7 +473,7 @@ test "started again from a walk, each entry lands where it did or would have" (
   after: List<Step>,
 ) {
   var (map, model) = after_steps(start, before + [:stop_walk, :begin_walk])
-  records = map.next_page(Name.all.size).records
+  records = map.next_page(try model.walk_ids.last(), Name.all.size).records
   var again = Accounts.new(Map.of(records, record => (record.old_key, record.value)), number_of)
   again.convert(first_batch)
   for record in records {
@@ -462,6 +484,7 @@ test "started again from a walk, each entry lands where it did or would have" (
   again.convert(records.size)
   for name in Name.all { model.touch(name) }
   model.walk = none
+  model.walk_ids = []
   expect_same_answers(edit again, model)
   for step in after {
     take_step(edit again, edit model, step)

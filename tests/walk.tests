@@ -1,6 +1,6 @@
 // Walks a change in pages, and starts it again from the records.
 
-import rekey { ChangingMap, Record }
+import rekey { ChangingMap, Record, WalkId }
 import ./numbers { begin }
 
 data Account { number: Int, balance: Int = 0 }
@@ -22,11 +22,11 @@ fn converted(rows: [(Str, Int, Int)]) -> Accounts {
   map
 }
 
-// Takes the open walk to its end, in pages of 1.
-fn rest_of_walk(edit map: Accounts) -> Records {
+// Takes a walk to its end, in pages of 1.
+fn rest_of_walk(edit map: Accounts, walk: WalkId) -> Records {
   var records = Records()
   loop {
-    page = map.next_page(1)
+    page = map.next_page(walk, 1)
     expect page.records.size <= 1
     records.extend(page.records)
     if page.is_over { return records }
@@ -34,8 +34,8 @@ fn rest_of_walk(edit map: Accounts) -> Records {
 }
 
 fn whole_walk(edit map: Accounts) -> Records {
-  map.begin_walk()
-  rest_of_walk(edit map)
+  walk = map.begin_walk()
+  rest_of_walk(edit map, walk)
 }
 
 fn describe(records: Records) -> Text {
@@ -51,21 +51,21 @@ test "a walk gives each entry once, whatever its state, and converts nothing" {
   var map = unconverted([("ann", 7, 50), ("bo", 8, 20), ("cy", 8, 30), ("di", 9, 40)])
   for name in ["ann", "bo", "cy"] { map.touch(name) }
 
-  map.begin_walk()
-  page = map.next_page(0)
+  walk = map.begin_walk()
+  page = map.next_page(walk, 0)
   expect page.records.is_empty() and not page.is_over
-  expect describe(rest_of_walk(edit map)) == "ann 7/50, bo 8/20, cy 8/30, di 9/40"
+  expect describe(rest_of_walk(edit map, walk)) == "ann 7/50, bo 8/20, cy 8/30, di 9/40"
   expect "{map.progress()}" == "1 of 4 converted, 2 set aside in 1 collision"
 }
 
 test "a walk of an empty map ends at its first page" {
   var map = converted([])
-  map.begin_walk()
+  walk = map.begin_walk()
   expect map.finish() fails :walk_open
 
-  page = map.next_page(each(0, 1, 1_000_000_000_000))
+  page = map.next_page(walk, each(0, 1, 1_000_000_000_000))
   expect page.records.is_empty() and page.is_over
-  expect map.next_page(1) fails :not_open
+  expect map.next_page(walk, 1) fails :not_open
 }
 
 test "transfers between pages don't change a walk's total" {
@@ -74,9 +74,9 @@ test "transfers between pages don't change a walk's total" {
   })
 
   var map = Accounts.new(by_name, number_of), records = Records(), transfers = 0
-  map.begin_walk()
+  walk = map.begin_walk()
   loop {
-    page = map.next_page(7)
+    page = map.next_page(walk, 7)
     records.extend(page.records)
     map.convert(5)
     expect map.update("user 100", (edit account) => account.balance -= 1)
@@ -95,7 +95,7 @@ data Overdrawn {}
 
 test "no later write, addition, removal or ruling shows in a walk" {
   var map = converted([("ann", 7, 50), ("bo", 8, 20), ("cy", 8, 30)])
-  map.begin_walk()
+  walk = map.begin_walk()
   map.remove("ann")
   map.put("ann", Account { number: 9, balance: 1 })
   map.put("di", Account { number: 10, balance: 5 })
@@ -105,22 +105,22 @@ test "no later write, addition, removal or ruling shows in a walk" {
     fail Overdrawn {}
   }) fails Overdrawn {}
 
-  expect describe(rest_of_walk(edit map)) == "ann 7/50, bo 8/20, cy 8/30"
+  expect describe(rest_of_walk(edit map, walk)) == "ann 7/50, bo 8/20, cy 8/30"
   expect describe(whole_walk(edit map)) == "ann 9/1, bo 8/0, di 10/5"
 }
 
 test "one walk is open at a time, and it's the last thing that holds up completion" {
   var map = unconverted([("ann", 7, 0), ("bo", 8, 0)])
   map.touch("ann")
-  map.begin_walk()
+  walk = map.begin_walk()
   expect map.begin_walk() fails :already_open
   expect map.finish() fails :unconverted(1)
   map.touch("bo")
   expect map.finish() fails :walk_open
 
-  map.stop_walk()
-  expect map.next_page(1) fails :not_open
-  map.stop_walk()
+  map.stop_walk(walk)
+  expect map.next_page(walk, 1) fails :not_open
+  map.stop_walk(walk)
   expect map.finish().keys().sorted() == [7, 8]
 }
 
@@ -128,31 +128,47 @@ fn four_accounts() -> Accounts {
   converted([("ann", 7, 50), ("bo", 8, 20), ("cy", 9, 30), ("di", 10, 40)])
 }
 
-test "a job whose walk was stopped gets no page of the next job's" {
+test "a job whose walk was stopped can't page or stop the next job's" {
   var map = four_accounts()
-  map.begin_walk()
-  _ = map.next_page(1)
+  walk_a = map.begin_walk()
+  _ = map.next_page(walk_a, 1)
 
   expect map.begin_walk() fails :already_open
-  map.stop_walk()
-  map.begin_walk()
-  _ = map.next_page(2)
+  map.stop_any_walk()
+  walk_b = map.begin_walk()
+  first = map.next_page(walk_b, 2)
 
-  // This is the first job again.
-  expect map.next_page(2) fails :not_open
+  expect map.next_page(walk_a, 2) fails :not_open
+  map.stop_walk(walk_a)
+  expect map.finish() fails :walk_open
+
+  last = map.next_page(walk_b, 2)
+  expect last.is_over and not first.is_over
+  expect describe(first.records + last.records) == "ann 7/50, bo 8/20, cy 9/30, di 10/40"
+}
+
+test "stopping a walk that's over leaves the next one open" {
+  var map = four_accounts()
+  walk_a = map.begin_walk()
+  expect rest_of_walk(edit map, walk_a).size == 4
+
+  walk_b = map.begin_walk()
+  map.stop_walk(walk_a)
+  page = map.next_page(walk_b, 10)
+  expect page.is_over and describe(page.records) == "ann 7/50, bo 8/20, cy 9/30, di 10/40"
 }
 
 test "a walk goes on while entries move back, and doesn't hold that up" {
   var map = converted([("ann", 8, 0), ("bo", 8, 0), ("cy", 10, 30)])
   map.assign_key("bo", 9)
-  map.begin_walk()
+  walk = map.begin_walk()
   expect map.abandon(1) is none
   expect map.update("cy", (edit account) => account.balance = 0)
-  expect describe(rest_of_walk(edit map)) == "ann 8/0, bo 8/0 assigned 9, cy 10/30"
+  expect describe(rest_of_walk(edit map, walk)) == "ann 8/0, bo 8/0 assigned 9, cy 10/30"
   expect describe(whole_walk(edit map)) == "ann 8/0, bo 8/0, cy 10/0"
   expect map.reinstate("bo", 9) fails :abandoned
 
-  map.begin_walk()
+  _ = map.begin_walk()
   expect map.abandon(10)?.keys().sorted() == ["ann", "bo", "cy"]
 }
 
@@ -160,9 +176,9 @@ test "a walk ends even if entries are added faster than it gives them" {
   size = 100_000
   var map = begin(size), given = List<Int>(), added = 0, removed = 0
   map.convert(size / 2)
-  map.begin_walk()
+  walk = map.begin_walk()
   loop {
-    page = map.next_page(1000)
+    page = map.next_page(walk, 1000)
     expect page.records.all(record => record.value == record.old_key)
     given.extend(page.records.map(record => record.old_key))
     if page.is_over { break }
@@ -186,9 +202,9 @@ fn load(records: Records) -> Accounts {
 test "starting again puts back a key that was assigned when the walk began" {
   var map = converted([("ann", 8, 0), ("bo", 8, 0)])
   map.assign_key("bo", 9)
-  map.begin_walk()
+  walk = map.begin_walk()
   expect map.update("bo", (edit account) => account.number = 10)
-  records = rest_of_walk(edit map)
+  records = rest_of_walk(edit map, walk)
   expect describe(records) == "ann 8/0, bo 8/0 assigned 9"
 
   var again = load(records)
@@ -225,8 +241,8 @@ test "a walk gives each entry under the name that it had when the walk began" {
   var map = unconverted([("ann", 8, 50), ("bo", 8, 20), ("cy", 10, 30)])
   for name in ["ann", "bo"] { map.touch(name) }
   map.assign_key("bo", 9)
-  map.begin_walk()
-  given = map.next_page(each(0..3)).records
+  walk = map.begin_walk()
+  given = map.next_page(walk, each(0..3)).records
 
   // Ann and Bo swap names.
   for (from, to) in [("ann", "spare"), ("bo", "ann"), ("spare", "bo"), ("cy", "cyd")] {
@@ -234,6 +250,6 @@ test "a walk gives each entry under the name that it had when the walk began" {
   }
 
   expect map.update("ann", (edit account) => account.balance = 0)
-  expect describe(given + rest_of_walk(edit map)) == "ann 8/50, bo 8/20 assigned 9, cy 10/30"
+  expect describe(given + rest_of_walk(edit map, walk)) == "ann 8/50, bo 8/20 assigned 9, cy 10/30"
   expect describe(whole_walk(edit map)) == "ann 8/0 assigned 9, bo 8/50, cyd 10/30"
 }
