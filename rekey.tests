@@ -221,6 +221,28 @@ test "a ruling for one entry hands back its rivals" {
   expect map.keep_only("nobody") fails :not_in_collision
 }
 
+fn bo_and_cy_collide(other: Str, account: Account) -> Accounts {
+  by_name = Map<Text, Account>.of_pairs([
+    ("bo", Account { number: 8, balance: 20 }),
+    ("cy", Account { number: 8, balance: 30 }),
+    (other, account),
+  ])
+
+  var map = Accounts.new(by_name, number_of)
+  for name in ["bo", "cy"] { map.touch(name) }
+  map
+}
+
+test "a ruling doesn't remove an entry that joined the collision after it was listed" {
+  di = Account { number: 8, balance: 900 }
+  var map = bo_and_cy_collide("di", di)
+  expect map.colliding_on(8).sorted() == ["bo", "cy"]
+  map.convert(1)
+
+  _ = map.keep_only("bo") catch _ {}
+  expect map.peek("di") == di
+}
+
 test "a ruling can only give an entry a key that's free" {
   var map = three_who_collide()
   expect map.assign_key("ann", 1) fails :key_taken
