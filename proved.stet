@@ -131,6 +131,14 @@ pub fn converting_ends_no_collision(edit map: Numbered, limit: Size, name: Text)
   _ = map.get(name)
 }
 
+// However the map has changed since I looked, a ruling leaves alone each entry that I didn't see.
+pub fn ruling_spares_the_unseen(edit map: Numbered, winner: Text, seen: [Text]) {
+  require map.stage is not :ended
+  claim every name: Text { seen.has(name) or map.peek(name) == (old map).peek(name) }
+
+  _ = map.keep_only(winner)
+}
+
 pub fn rename_is_seen_through_both(edit map: Numbered, from: Text, to: Text) {
   require map.stage is not :ended
   claim if succeeds and (old map).peek(from) is some(value) { is_seen_through_both(map, to, value) }

@@ -409,6 +409,25 @@ test "an assigned key lasts exactly as long as the model's" (steps: List<Step>) 
   _ = after_steps(start, rulings + steps)
 }
 
+test "a ruling removes only entries that were listed, whatever has happened since" (
+  numbers: [Number; 3],
+  between: List<Step>,
+) {
+  var start = Map.of([Name.ann, Name.bo], name => (name, Account { number: 0, balance: 0 }))
+  for at, name in [Name.cy, Name.di, Name.ed] {
+    start[name] = Account { number: numbers[at], balance: 0 }
+  }
+
+  var (map, model) = after_steps(start, [:touch(:ann), :touch(:bo)])
+  seen = map.colliding_on(0)
+  for step in between { take_step(edit map, edit model, step) }
+
+  _ = map.keep_only(:ann) catch _ {}
+  for name in Name.all {
+    expect seen.has(name) or map.peek(name) == model.account(name)
+  }
+}
+
 // Steps that are drawn freely seldom see a walk through, so this does, from a start that has every
 // kind of entry. It may be abandoned before the walk begins or at any point after.
 test "a walk gives what the model had when it began" (
