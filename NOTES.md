@@ -15,7 +15,7 @@ None.
 9. An entry is added only by its old key.
 10. A write moves the entry to the key that its value calls for. A rename is a write.
 11. A hit by new key is given while entries remain unconverted, for writes and removals too.
-12. A ruling keeps one entry, or gives one a different key.
+12. A ruling keeps one entry, or gives one a different key. It never removes an entry that I didn't name, and a refused one changes nothing.
 13. When an update by new key tells me that it was refused, nothing was written. I can tell a refusal from my closure's own failure, whatever its type, and I get that failure whole.
 14. An entry is under the key that my function gives for its current value, unless I assigned or reinstated another and no write since has changed what the function gives.
 15. A walk that tells me it's over has given me every entry of the moment when it began exactly once, as it then was, and nothing else, whatever other callers did.
@@ -31,6 +31,7 @@ None.
 - If both collisions and unconverted entries remain, `finish` reports the collisions. It reports an open walk only if nothing else is in the way.
 - `assign_key` refuses a key that an entry has already landed on. An unconverted entry may still land there later, which is a new collision.
 - An update is one write. If its closure changes what the function gives and then changes it back, an assigned key stays.
+- `keep_only` compares names and nothing else. It goes ahead if a value has been written since I listed it, or if another entry in the collision now has a name that I saw.
 - If `keep_only` rules for an entry that collided on its assigned key, the assignment goes on as it was.
 - If an update's closure fails partway, the entry moves to the key that its value then calls for.
 - While a change is being abandoned, nothing converts, no collisions are listed, rulings fail with `:not_in_collision` and `new_key_of` is none. `progress` counts the entries that have yet to move back as converted or set aside, and counts the collisions among them.

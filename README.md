@@ -47,7 +47,7 @@ demo/main.stet is a longer example, which merges two entries, handles each kind 
 | `peek(old)`, `new_key_of(old)` | Borrow an entry's value or its new key, without converting it. |
 | `get_by_new(new)`, `update_by_new(new, change)`, `remove_by_new(new)`, `old_key_of(new)` | Use an entry by its new key. See below for a miss. |
 | `collisions(limit)`, `colliding_on(new)` | List what's waiting for a ruling. |
-| `keep_only(old)` | Rules for one entry, and removes and returns its rivals. |
+| `keep_only(old, seen)` | Rules for one entry, and removes and returns its rivals. `seen` names the entries that you saw in the collision, the winner included. |
 | `assign_key(old, new)` | Rules that an entry gets a different new key. See below for how long that lasts. |
 | `begin_walk()`, `next_page(walk, limit)`, `stop_walk(walk)` | List the entries in pages, as they stood when the walk began. `walk` is the `WalkId` that `begin_walk` returned. |
 | `stop_any_walk()` | Stops whichever walk is open, in case the job that began it has died. |
@@ -60,6 +60,8 @@ demo/main.stet is a longer example, which merges two entries, handles each kind 
 **A hit by new key** is given while entries remain unconverted, for writes and removals too, though one of those may yet land on the same key. If you must be sure of having the only such entry, wait until none is unconverted.
 
 **A write** asks your function again, so it can move an entry to another new key. A collision also ends when writes or removals leave just one entry in it. Entries are only added by old key, so that abandoning can't lose one.
+
+**`keep_only` removes only entries that you name.** It fails with `:not_in_collision` if the winner isn't in one, or else with `:wrong_names` unless `seen` has exactly the names that are in the winner's collision now. Order and repeats don't matter. A refusal changes nothing, so list the collision and decide again. Pass the list that you decided on, since a fresh one would defeat the check.
 
 **An assigned key** lasts while your function gives that entry the same key as it did at the ruling. Any write that changes what the function gives ends the assignment for good, and the entry moves to the function's key, where it may collide. Other writes leave it alone. A later `assign_key` or `reinstate` replaces it, and a removal or abandoning forgets it.
 

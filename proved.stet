@@ -136,7 +136,7 @@ pub fn ruling_spares_the_unseen(edit map: Numbered, winner: Text, seen: [Text]) 
   require map.stage is not :ended
   claim every name: Text { seen.has(name) or map.peek(name) == (old map).peek(name) }
 
-  _ = map.keep_only(winner)
+  _ = map.keep_only(winner, seen)
 }
 
 pub fn rename_is_seen_through_both(edit map: Numbered, from: Text, to: Text) {
@@ -177,7 +177,7 @@ pub type Call =
   | remove_by_new(Int)
   | collisions(Size)
   | colliding_on(Int)
-  | keep_only(Text)
+  | keep_only(Text, List<Text>)
   | assign_key(Text, Int)
   | reinstate(Text, Int)
   | begin_walk
@@ -214,7 +214,7 @@ pub fn make_call(edit map: Numbered, call: Call) {
     :remove_by_new(number) => _ = map.remove_by_new(number)
     :collisions(limit) => _ = map.collisions(limit)
     :colliding_on(number) => _ = map.colliding_on(number)
-    :keep_only(name) => _ = map.keep_only(name)
+    :keep_only(name, seen) => _ = map.keep_only(name, seen)
     :assign_key(name, number) => map.assign_key(name, number)
     :reinstate(name, number) => map.reinstate(name, number)
     :begin_walk => _ = map.begin_walk()

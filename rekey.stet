@@ -152,13 +152,14 @@ ClosureFailure is Shown {
 pub data Collision<Old, New> { new_key: New, old_keys: List<Old> }
 
 // Why a ruling was refused.
-pub type BadRuling = not_in_collision | key_taken
+pub type BadRuling = not_in_collision | key_taken | wrong_names
 
 BadRuling is Shown {
   fn text(self) -> Text {
     match self {
       :not_in_collision => "that entry isn't waiting for a ruling"
       :key_taken => "another entry already has that key"
+      :wrong_names => "those aren't the entries that are in the collision now"
     }
   }
 }
@@ -599,11 +600,14 @@ pub fn ChangingMap.colliding_on(self, new_key: New) -> List<Old> {
 }
 
 // Rules that an entry keeps the key that it collided on. Its rivals are removed and returned, for
-// the caller to merge into it, put back with other values or discard.
-pub fn ChangingMap.keep_only(edit self, winner: Old) -> List<(Old, V)> fails BadRuling {
+// the caller to merge into it, put back with other values or discard. `seen` has to name exactly
+// the entries that are in its collision now, the winner included. Order and repeats don't matter.
+pub fn ChangingMap.keep_only(edit self, winner: Old, seen: [Old]) -> List<(Old, V)>
+    fails BadRuling {
   require @stage is not :ended
-  claim succeeds == (old self).awaits_ruling(winner)
-  claim succeeds or fails :not_in_collision
+  claim (fails :not_in_collision) == not (old self).awaits_ruling(winner)
+  claim succeeds == ((old self).awaits_ruling(winner) and (old self).is_collision_of(winner, seen))
+  claim never fails :key_taken
   claim if fails { identical(self, old self) } else { @size() + result.size == (old self).size() }
   claim if succeeds {
     (old self).new_key_of(winner) is some(new_key) and @holds(winner, new_key)
@@ -624,8 +628,10 @@ pub fn ChangingMap.keep_only(edit self, winner: Old) -> List<(Old, V)> fails Bad
   }
 
   new_key = @contested_key_of(winner) else fail :not_in_collision
-  var losers = List<(Old, V)>()
   proof @storage_matches(new_key)
+  if @entries.set_aside.groups[new_key] != Set.of(seen) { fail :wrong_names }
+
+  var losers = List<(Old, V)>()
   group = @colliding_on(new_key)
   for at, old_key in group {
     invariant @stage is :changing and @size() + losers.size == (old self).size()
@@ -661,6 +667,7 @@ pub fn ChangingMap.assign_key(edit self, take old_key: Old, take new_key: New) f
     == ((old self).awaits_ruling(old old_key)
       and every other: Old { not (old self).has_landed_on(other, old new_key) })
   claim (fails :not_in_collision) == not (old self).awaits_ruling(old old_key)
+  claim never fails :wrong_names
   claim if fails { identical(self, old self) } else { @holds(old old_key, old new_key) }
   claim identical(@peek(old old_key), (old self).peek(old old_key)) and @size() == (old self).size()
   claim @entries.agrees_except(old @entries, old old_key)
@@ -977,6 +984,13 @@ pub spec fn ChangingMap.is_contested(self, new_key: New) -> Bool {
 
 pub spec fn ChangingMap.awaits_ruling(self, old_key: Old) -> Bool {
   @entries.new_key_of(old_key) is some(new_key) and @is_contested(new_key)
+}
+
+// These are the names of just the entries that have landed where this one has.
+pub spec fn ChangingMap.is_collision_of(self, old_key: Old, names: [Old]) -> Bool {
+  every other: Old {
+    names.has(other) == (@entries.new_key_of(other) == @entries.new_key_of(old_key))
+  }
 }
 
 // No entry is unconverted, and none should have this key.

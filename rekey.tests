@@ -213,12 +213,12 @@ test "no more collisions are listed than were asked for" {
 
 test "a ruling for one entry hands back its rivals" {
   var map = three_who_collide()
-  losers = map.keep_only("anne")
+  losers = map.keep_only("anne", ["ann", "anne", "annie"])
   expect losers.map(((name, _)) => name).sorted() == ["ann", "annie"]
   expect map.old_key_of(1) == "anne" and map.size() == 2
 
-  expect map.keep_only("anne") fails :not_in_collision
-  expect map.keep_only("nobody") fails :not_in_collision
+  expect map.keep_only("anne", ["anne"]) fails :not_in_collision
+  expect map.keep_only("nobody", []) fails :not_in_collision
 }
 
 fn bo_and_cy_collide(other: Str, account: Account) -> Accounts {
@@ -239,8 +239,28 @@ test "a ruling doesn't remove an entry that joined the collision after it was li
   expect map.colliding_on(8).sorted() == ["bo", "cy"]
   map.convert(1)
 
-  _ = map.keep_only("bo") catch _ {}
-  expect map.peek("di") == di
+  expect map.keep_only("bo", ["bo", "cy"]) fails :wrong_names
+  expect map.colliding_on(8).sorted() == ["bo", "cy", "di"]
+  cy = Account { number: 8, balance: 30 }
+  expect map.peek("bo")?.balance == 20 and map.peek("cy") == cy and map.peek("di") == di
+
+  losers = map.keep_only("bo", ["di", "bo", "cy", "di"])
+  expect losers.sorted_by(((name, _)) => name) == [("cy", cy), ("di", di)]
+  expect map.old_key_of(8) == "bo"
+}
+
+test "a ruling doesn't follow its winner into another collision" {
+  ed = Account { number: 9, balance: 900 }
+  var map = bo_and_cy_collide("ed", ed)
+  map.convert(1)
+  expect map.colliding_on(8).sorted() == ["bo", "cy"]
+  expect map.update("bo", (edit account) => account.number = 9)
+
+  expect map.keep_only("bo", ["bo", "cy"]) fails :wrong_names
+  expect map.keep_only("bo", ["bo", "cy", "ed"]) fails :wrong_names
+  expect map.keep_only("bo", ["ed"]) fails :wrong_names
+  expect map.keep_only("cy", ["bo", "cy"]) fails :not_in_collision
+  expect map.keep_only("bo", ["bo", "ed"]) == [("ed", ed)]
 }
 
 test "a ruling can only give an entry a key that's free" {
@@ -325,7 +345,7 @@ test "a second assignment goes by the entry's number, and not by the key that it
 test "an assignment outlasts a ruling for its entry, and an update that ends on the same number" {
   var map = bo_assigned_9()
   map.put("di", Account { number: 9 })
-  expect map.keep_only("bo").size == 1
+  expect map.keep_only("bo", ["bo", "di"]).size == 1
   expect map.update("bo", (edit account) => {
     account.number = 10
     account.number -= 2
@@ -432,7 +452,7 @@ fn call(edit map: Accounts, method: Method) {
     :remove_by_new => _ = map.remove_by_new(1)
     :collisions => _ = map.collisions(1)
     :colliding_on => _ = map.colliding_on(1)
-    :keep_only => _ = map.keep_only("ann")
+    :keep_only => _ = map.keep_only("ann", ["ann"])
     :assign_key => map.assign_key("ann", 2)
     :reinstate => map.reinstate("ann", 2)
     :begin_walk => _ = map.begin_walk()
@@ -472,7 +492,7 @@ test "while entries move back, old keys work and nothing converts" {
   expect map.get_by_new(1) fails :abandoned
   expect map.finish() fails :abandoned
   expect map.collisions(9).is_empty()
-  expect map.keep_only("ann") fails :not_in_collision
+  expect map.keep_only("ann", ["ann", "anne", "annie"]) fails :not_in_collision
 
   map.convert(9)
   map.put("cy", Account { number: 3 })
@@ -511,6 +531,7 @@ test "each refusal explains itself" {
     == "an update stopped partway: {NoAnswer.abandoned}"
   expect "{BadRuling.not_in_collision}".contains("isn't waiting")
   expect "{BadRuling.key_taken}".contains("already has that key")
+  expect "{BadRuling.wrong_names}".contains("aren't the entries")
   expect "{Unfinished.walk_open}" == "a walk is still open"
   expect "{WalkRefusal.already_open}" == "another walk is still open"
   expect "{WalkRefusal.not_open}" == "that walk isn't open"

@@ -92,7 +92,7 @@ fn main() {
   }
 
   Console.print("Ann's accounts are merged, and Di gets a number of her own")
-  for (_, duplicate) in accounts.keep_only("ann") {
+  for (_, duplicate) in accounts.keep_only("ann", ["ann", "annie"]) {
     deposit(edit accounts, "ann", duplicate.balance)
   }
 

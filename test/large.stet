@@ -101,7 +101,7 @@ fn rule_and_finish(size: Size) {
   time("list a collision and rule", () => {
     [collision] = accounts.collisions(1) else return false
     if collision.new_key % 2 == 0 {
-      handed_back += accounts.keep_only(collision.old_keys[0]).size
+      handed_back += accounts.keep_only(collision.old_keys[0], collision.old_keys).size
     } else {
       accounts.assign_key(collision.old_keys[0], -collision.new_key)
     }

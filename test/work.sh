@@ -40,7 +40,8 @@ var map = midway()
   map.remove_by_new(10_000) == 10_000
   for key in [10_000, 30_000, 50_000, 90_000] { map.rename(key, -key) }; map.peek(-90_000) == 90_000
   map.collisions(3).size == 3 and map.colliding_on(30_000).size == 2
-  map.keep_only(30_000).size == 1
+  map.keep_only(30_000, [30_000, 30_001]).size == 1
+  map.keep_only(40_000, [40_000, 40_001]) fails :wrong_names
   map.assign_key(50_000, -1); map.old_key_of(-1) == 50_000
   map.assign_key(50_000, -1); _ = map.put(50_000, -2); map.old_key_of(-2) == 50_000
   map.reinstate(90_000, 40_000); map.new_key_of(90_000) == 40_000

@@ -93,6 +93,7 @@ test "a call that only moves entries copies no value for a walk" {
     files.touch(0)
     files.reinstate(2, 0)
     files.convert(8)
+    expect files.keep_only(4, [4]) fails :wrong_names
     files.assign_key(4, 9)
     expect files.update_by_new(0, (edit contents) => contents[0] = 1) fails :collision
     expect files.abandon(7) is none
@@ -110,7 +111,7 @@ test "a walk copies each value once, at its first write or removal or else at it
 
   expect copies(() => _ = files.put(1, [])) == 1
   expect copies(() => _ = files.remove(2)) == 1
-  expect copies(() => _ = files.keep_only(4)) == 1
+  expect copies(() => _ = files.keep_only(4, [4, 5])) == 1
   expect copies(() => _ = files.next_page(walk, 8)) == 4
 }
 
@@ -226,7 +227,10 @@ test "a change that has ended holds no memory, whatever happened before" (
       while map.abandon(2) is none {}
     } else {
       map.convert(numbers.size)
-      for found in map.collisions(numbers.size) { _ = map.keep_only(found.old_keys[0]) }
+      for found in map.collisions(numbers.size) {
+        _ = map.keep_only(found.old_keys[0], found.old_keys)
+      }
+
       _ = map.finish()
     }
 

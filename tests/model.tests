@@ -21,6 +21,7 @@ type Step =
   | remove_by_new(Number)
   | convert(Limit)
   | keep_only(Name)
+  | keep_only_naming(Name, List<Name>)
   | assign_key(Name, Number)
   | reinstate(Name, Number)
   | begin_walk
@@ -252,20 +253,8 @@ fn take_step(edit map: Accounts, edit model: Model, step: Step) {
 
       expect model.is_abandoned or model.unconverted() == left
     }
-    :keep_only(name) => {
-      rivals = model.rivals(name)
-      if rivals.is_empty() {
-        expect map.keep_only(name) fails :not_in_collision
-        return
-      }
-
-      losers = map.keep_only(name)
-      expect losers.size == rivals.size
-      for rival in rivals {
-        expect losers.any(((loser, account)) => loser == rival and model.account(rival) == account)
-        model.remove(rival)
-      }
-    }
+    :keep_only(name) => keep_only(edit map, edit model, name, model.rivals(name) + [name])
+    :keep_only_naming(name, seen) => keep_only(edit map, edit model, name, seen)
     :assign_key(name, number) => if model.rivals(name).is_empty() {
       expect map.assign_key(name, number) fails :not_in_collision
     } else if not model.landed_on(number).is_empty() {
@@ -319,6 +308,22 @@ fn take_step(edit map: Accounts, edit model: Model, step: Step) {
     }
     :stop_earlier_walks => {
       for walk in model.earlier_walks() { map.stop_walk(walk) }
+    }
+  }
+}
+
+fn keep_only(edit map: Accounts, edit model: Model, winner: Name, seen: [Name]) {
+  rivals = model.rivals(winner)
+  if rivals.is_empty() {
+    expect map.keep_only(winner, seen) fails :not_in_collision
+  } else if Name.all.any(name => seen.has(name) != (name == winner or rivals.has(name))) {
+    expect map.keep_only(winner, seen) fails :wrong_names
+  } else {
+    losers = map.keep_only(winner, seen)
+    expect losers.size == rivals.size
+    for rival in rivals {
+      expect losers.any(((loser, account)) => loser == rival and model.account(rival) == account)
+      model.remove(rival)
     }
   }
 }
@@ -422,9 +427,11 @@ test "a ruling removes only entries that were listed, whatever has happened sinc
   seen = map.colliding_on(0)
   for step in between { take_step(edit map, edit model, step) }
 
-  _ = map.keep_only(:ann) catch _ {}
+  before = copy model
+  keep_only(edit map, edit model, :ann, seen)
+  expect_same_answers(edit map, model)
   for name in Name.all {
-    expect seen.has(name) or map.peek(name) == model.account(name)
+    expect seen.has(name) or map.peek(name) == before.account(name)
   }
 }
 

@@ -61,8 +61,9 @@ test "an entry that's set aside stays in its collision, under its second name" {
     == [(8, ["bo", "cyd"])]
 
   expect map.get_by_new(8) fails :collision
-  expect map.keep_only("cy") fails :not_in_collision
-  expect map.keep_only("cyd") == [("bo", Account { number: 8, balance: 20 })]
+  expect map.keep_only("cy", ["bo", "cy"]) fails :not_in_collision
+  expect map.keep_only("bo", ["bo", "cy"]) fails :wrong_names
+  expect map.keep_only("cyd", ["bo", "cyd"]) == [("bo", Account { number: 8, balance: 20 })]
 }
 
 test "a refusal says why and changes nothing, and renaming to the same name only converts" {

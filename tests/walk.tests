@@ -99,7 +99,7 @@ test "no later write, addition, removal or ruling shows in a walk" {
   map.remove("ann")
   map.put("ann", Account { number: 9, balance: 1 })
   map.put("di", Account { number: 10, balance: 5 })
-  expect map.keep_only("bo").size == 1
+  expect map.keep_only("bo", ["bo", "cy"]).size == 1
   expect map.update_by_new(8, (edit account) => {
     account.balance = 0
     fail Overdrawn {}
