@@ -109,3 +109,19 @@ test "if the function reads the name, a rename moves the entry as any write woul
   map.rename("rob", "bo")
   expect map.colliding_on(2).sorted() == ["bo", "cy"] and map.old_key_of(3) == "ann"
 }
+
+fn look_up(name: Str, _balance: Int, numbers: Map<Text, Int>) -> Int { numbers.get(name) else 0 }
+
+// Ann has 50 and Bo has 20. A table gives them the numbers 7 and 8, and anyone else 0.
+fn numbered_by_table() -> ChangingMap<Text, Int, Int> {
+  numbers = Map<Text, Int>.of_pairs([("ann", 7), ("bo", 8)])
+  ChangingMap.new(Map.of_pairs([("ann", 50), ("bo", 20)]), look_up(_, _, numbers))
+}
+
+test "renames don't give one account's number to another" {
+  var map = numbered_by_table()
+  map.rename("ann", "anna") catch _ {}
+  map.rename("bo", "ann") catch _ {}
+  map.convert(10)
+  expect map.finish() == Map.of_pairs([(7, 50), (8, 20)])
+}
