@@ -146,6 +146,16 @@ pub fn rename_is_seen_through_both(edit map: Numbered, from: Text, to: Text) {
   map.rename(from, to)
 }
 
+// After a rename, the entry is under the key that it had, or would have converted to.
+pub fn rename_keeps_the_new_key(edit map: Numbered, from: Text, to: Text) {
+  require map.stage is :changing
+  claim if succeeds {
+    map.new_key_of(to) == ((old map).new_key_of(from) else (old map).own_key_of(from))
+  }
+
+  map.rename(from, to)
+}
+
 // Unless it changes what the function gives, renaming a converted entry neither ends a collision
 // nor brings back one that was settled.
 pub fn rename_is_no_ruling(edit map: Numbered, from: Text, to: Text) {
