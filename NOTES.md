@@ -25,6 +25,7 @@ None.
 19. Started again from a walk that began before any abandoning, with the same function, a change puts every entry under the key that it had, or would have converted to, when the walk began.
 20. A rename never adds, loses or overwrites an entry, and changes no value. A refused one changes nothing, and converts nothing.
 21. A rename is no ruling, and an assigned key goes with the entry.
+22. No rename changes an entry's new key, or the one that it would convert to, unless I allowed it.
 
 ## Other rules
 - The order of entries isn't kept. Nor is it promised which entries a batch takes, or in what order collisions are listed.
@@ -39,6 +40,6 @@ None.
 - The page that gives a walk's last record says that it's over. A walk of an empty map stays open until its first page, which ends it even if it's a page of 0.
 - A reinstated key counts as assigned, even if it's the key that the function gives, so a walk that begins later shows it.
 - Once the map has been handed back, `next_page`, `stop_walk` and `stop_any_walk` panic, as every call on an ended change does, even for a walk that was already over. Code that pages while other code abandons has to look at `stage` first.
-- If my function reads the old key, a rename can change what it gives. As with any such write, the entry then moves, into a collision or out of one, and its assignment ends.
+- `:would_move` goes by what my function gives under the two names. So I get it even if the entry's assigned key is the one that the function gives under the second name.
 - A walk gives an entry under the old key that it had when the walk began, however it's been renamed since.
 - While a change is being abandoned, a rename doesn't move its entry back, so `progress` stays as it was.

@@ -43,7 +43,7 @@ demo/main.stet is a longer example, which merges two entries, handles each kind 
 | `convert(limit)`, `touch(old)` | Convert a batch, or one entry. |
 | `progress()`, `size()`, `stage` | Count the entries that are unconverted, converted and set aside, and say whether the change is `:changing`, `:abandoning` or `:ended`. |
 | `get(old)`, `put(old, value)`, `update(old, change)`, `remove(old)` | Use an entry by its old key, which always works. The first three convert it. |
-| `rename(from, to)` | Gives an entry another old key, and converts it. It fails with `:no_such_entry`, or else with `:name_taken` if another entry has `to`, and then changes nothing. |
+| `rename(from, to, may_move = false)` | Gives an entry another old key, and converts it. See Renaming. |
 | `peek(old)`, `new_key_of(old)` | Borrow an entry's value or its new key, without converting it. |
 | `get_by_new(new)`, `update_by_new(new, change)`, `remove_by_new(new)`, `old_key_of(new)` | Use an entry by its new key. See below for a miss. |
 | `collisions(limit)`, `colliding_on(new)` | List what's waiting for a ruling. |
@@ -65,8 +65,6 @@ demo/main.stet is a longer example, which merges two entries, handles each kind 
 
 **An assigned key** lasts while your function gives that entry the same key as it did at the ruling. Any write that changes what the function gives ends the assignment for good, and the entry moves to the function's key, where it may collide. Other writes leave it alone. A later `assign_key` or `reinstate` replaces it, and a removal or abandoning forgets it.
 
-**A rename** is a write. The entry keeps its value and any assigned key, and its first name is free for anyone. It's no ruling, so an entry that's set aside stays there under its second name. But if your function reads the old key and now gives a different key, the entry moves and its assignment ends, as after any such write. Renaming an entry to the name that it has only converts it. While the change is being abandoned, a rename converts nothing, and the `Map` comes back with the latest names. Values needn't be copyable.
-
 **If an update's closure fails,** what it wrote stays. `update` passes the failure on as it is. `update_by_new` can also refuse, so it keeps the two apart:
 
 | `update_by_new` fails with | What happened |
@@ -79,6 +77,46 @@ demo/main.stet is a longer example, which merges two entries, handles each kind 
 If a function of yours hands its own closure parameter on to `update_by_new`, declare that parameter with `fails NoAnswer | ClosureFailure | E` too. With just `fails E`, your function can still tell a refusal from an `E`, but its callers can't.
 
 **Once the change has ended,** use the `Map` that it returned. The `ChangingMap` then holds no memory, not even your function's arguments, and any call on it panics.
+
+## Renaming
+A rename is a write. The entry keeps its value and any assigned key, and its first name is free for anyone. It's no ruling, so an entry that's set aside stays there under its second name. Renaming an entry to the name that it has only converts it. While the change is being abandoned, a rename converts nothing, and the `Map` comes back with the latest names. Values needn't be copyable.
+
+It fails with the first of these that applies, and then changes and converts nothing:
+
+| `rename` fails with | When |
+|-|-|
+| `:no_such_entry` | No entry has `from`. |
+| `:name_taken` | Another entry has `to`. |
+| `:would_move` | Your function gives a different key under `to`, even if the entry is unconverted or has an assigned key. This doesn't apply if you pass `may_move: true`, or while the change is being abandoned. |
+
+With `may_move: true`, such an entry moves to the function's key, where it may collide, and its assignment ends. So if your function is a table of names, allow the move and then reinstate the entry's number. Let no other call come between the two, since the entry is under the wrong key meanwhile.
+
+```stet
+import local/rekey { ChangingMap }
+
+type Balances = ChangingMap<Text, Int, Int>
+
+fn look_up(name: Str, _balance: Int, numbers: Map<Text, Int>) -> Int { numbers.get(name) else 0 }
+
+fn rename_keeping_number(edit balances: Balances, from: Str, to: Str) {
+  // An entry has no new key until it's converted, or once the change is abandoned.
+  balances.touch(from)
+  number: Int? = balances.new_key_of(from)
+  balances.rename(from, to, may_move: true)
+  if number is some(kept) { balances.reinstate(to, kept) }
+}
+
+fn main() {
+  numbers = Map<Text, Int>.of_pairs([("ann", 7), ("bo", 8)])
+  var balances = Balances.new(Map.of_pairs([("ann", 50), ("bo", 20)]), look_up(_, _, numbers))
+
+  rename_keeping_number(edit balances, "ann", "anna")
+  rename_keeping_number(edit balances, "bo", "ann")
+
+  by_number = balances.finish()
+  Console.print("{by_number[7]} {by_number[8]}")  // 50 20
+}
+```
 
 ## Backing up and starting again
 A walk gives one `Record` for each entry, with its `old_key`, its `value` and its `assigned_key` if it had one. It shows the map as it stood at `begin_walk`, names included, whatever you do between pages. To start again, load the records into a plain `Map`, begin a change with the same function, and reinstate each assigned key.

@@ -139,14 +139,14 @@ pub fn ruling_spares_the_unseen(edit map: Numbered, winner: Text, seen: [Text]) 
   _ = map.keep_only(winner, seen)
 }
 
-pub fn rename_is_seen_through_both(edit map: Numbered, from: Text, to: Text) {
+pub fn rename_is_seen_through_both(edit map: Numbered, from: Text, to: Text, may_move: Bool) {
   require map.stage is not :ended
   claim if succeeds and (old map).peek(from) is some(value) { is_seen_through_both(map, to, value) }
 
-  map.rename(from, to)
+  map.rename(from, to, may_move)
 }
 
-// After a rename, the entry is under the key that it had, or would have converted to.
+// Unless I allow a move, a renamed entry is under the key that it had, or would have converted to.
 pub fn rename_keeps_the_new_key(edit map: Numbered, from: Text, to: Text) {
   require map.stage is :changing
   claim if succeeds {
@@ -158,7 +158,7 @@ pub fn rename_keeps_the_new_key(edit map: Numbered, from: Text, to: Text) {
 
 // Unless it changes what the function gives, renaming a converted entry neither ends a collision
 // nor brings back one that was settled.
-pub fn rename_is_no_ruling(edit map: Numbered, from: Text, to: Text) {
+pub fn rename_is_no_ruling(edit map: Numbered, from: Text, to: Text, may_move: Bool) {
   require map.stage is :changing, map.new_key_of(from) is not none
   claim every number: Int {
     if map.own_key_of(to) == (old map).own_key_of(from) {
@@ -166,7 +166,7 @@ pub fn rename_is_no_ruling(edit map: Numbered, from: Text, to: Text) {
     }
   }
 
-  map.rename(from, to)
+  map.rename(from, to, may_move)
 }
 
 pub type Call =
@@ -182,7 +182,7 @@ pub type Call =
   | put(Text, Int)
   | update(Text, Int)
   | update_by_new(Int, Int)
-  | rename(Text, Text)
+  | rename(Text, Text, Bool)
   | remove(Text)
   | remove_by_new(Int)
   | collisions(Size)
@@ -219,7 +219,7 @@ pub fn make_call(edit map: Numbered, call: Call) {
     :put(name, value) => _ = map.put(name, value)
     :update(name, value) => _ = map.update(name, (edit stored) => stored = value)
     :update_by_new(number, value) => _ = map.update_by_new(number, (edit stored) => stored = value)
-    :rename(from, to) => map.rename(from, to)
+    :rename(from, to, may_move) => map.rename(from, to, may_move)
     :remove(name) => _ = map.remove(name)
     :remove_by_new(number) => _ = map.remove_by_new(number)
     :collisions(limit) => _ = map.collisions(limit)

@@ -177,13 +177,14 @@ NotReinstated is Shown {
 }
 
 // Why an entry couldn't be renamed.
-pub type NotRenamed = no_such_entry | name_taken
+pub type NotRenamed = no_such_entry | name_taken | would_move
 
 NotRenamed is Shown {
   fn text(self) -> Text {
     match self {
       :no_such_entry => "no entry has that old key"
       :name_taken => "another entry already has that old key"
+      :would_move => "the entry would get a different new key under that name"
     }
   }
 }
@@ -455,13 +456,17 @@ pub fn ChangingMap.update_by_new<Old, New, V, E>(
 }
 
 // Gives an entry another old key, and frees the one that it had. This is a write, so it converts
-// the entry, and an assigned key goes with it unless the function now gives a different key. A
+// the entry, and an assigned key goes with it. If the function gives a different key under the
+// second name, it's refused unless `may_move` is true, and then the entry moves to that key. A
 // refusal changes nothing.
-pub fn ChangingMap.rename(edit self, from: Old, to: Old) fails NotRenamed {
+pub fn ChangingMap.rename(edit self, from: Old, to: Old, may_move: Bool = false) fails NotRenamed {
   require @stage is not :ended
+  spec is_possible =
+    (old self).peek(from) is not none and (to == from or (old self).peek(to) is none)
+
   claim (fails :no_such_entry) == ((old self).peek(from) is none)
-  claim succeeds
-    == ((old self).peek(from) is not none and (to == from or (old self).peek(to) is none))
+  claim (succeeds or fails :would_move) == is_possible
+  claim (fails :would_move) == (is_possible and not may_move and (old self).would_move(from, to))
   claim if fails { identical(self, old self) }
 
   // No entry is added, lost or overwritten, and no value changes.
@@ -487,13 +492,17 @@ pub fn ChangingMap.rename(edit self, from: Old, to: Old) fails NotRenamed {
     other == from or other == to or @scheme.assigned.get(other) == (old @scheme.assigned).get(other)
   }
 
-  if @entries.get(from) is none { fail :no_such_entry }
+  value = @entries.get(from) else fail :no_such_entry
   if from == to {
     @touch(from)
     return
   }
 
   if @entries.get(to) is not none { fail :name_taken }
+  if @stage is :changing and not may_move {
+    if @scheme.own_key(to, value) != @scheme.own_key(from, value) { fail :would_move }
+  }
+
   @save_for_walk(from)
 
   // If a walk still owes a record for `to`, it saved that when the name was freed.
@@ -962,6 +971,13 @@ pub spec fn ChangingMap.is_unconverted(self, old_key: Old) -> Bool {
 pub spec fn ChangingMap.own_key_of(self, old_key: Old) -> New? {
   new_key_for = try @scheme.new_key_for
   new_key_for(old_key, try @entries.get(old_key))
+}
+
+// The change is going on, and the function gives a different key for this entry under that name.
+pub spec fn ChangingMap.would_move(self, from: Old, to: Old) -> Bool {
+  new_key_for = @scheme.new_key_for else return false
+  value = @entries.get(from) else return false
+  @stage is :changing and new_key_for(to, value) != new_key_for(from, value)
 }
 
 pub spec fn ChangingMap.has_landed_on(self, old_key: Old, new_key: New) -> Bool {

@@ -539,4 +539,5 @@ test "each refusal explains itself" {
   expect "{NotReinstated.no_such_entry}" == "no entry has that old key"
   expect "{NotRenamed.no_such_entry}" == "no entry has that old key"
   expect "{NotRenamed.name_taken}" == "another entry already has that old key"
+  expect "{NotRenamed.would_move}".contains("a different new key")
 }

@@ -119,11 +119,12 @@ test "a walk copies a value at its first rename, unless that's refused or keeps 
   var (files, walk) = eight_files_in_a_walk()
   expect copies(() => {
     expect files.rename(0, 1) fails :name_taken
+    expect files.rename(0, 8) fails :would_move
     files.rename(0, 0)
   }) == 0
 
   expect copies(() => {
-    for (from, to) in [(0, 8), (8, 0), (0, 9)] { files.rename(from, to) }
+    for (from, to) in [(0, 8), (8, 0), (0, 9)] { files.rename(from, to, may_move: true) }
   }) == 1
 
   expect copies(() => _ = files.next_page(walk, 8)) == 7

@@ -16,7 +16,7 @@ type Step =
   | update_by_new(Number, Account)
   | failing_update(Name, Account, Cause)
   | failing_update_by_new(Number, Account, Cause)
-  | rename(Name, Name)
+  | rename(Name, Name, Bool)
   | remove(Name)
   | remove_by_new(Number)
   | convert(Limit)
@@ -116,6 +116,11 @@ fn Model.landed_on(self, number: Int) -> List<Name> {
 fn Model.rivals(self, name: Name) -> List<Name> {
   number = @new_key(name) else return []
   @landed_on(number).filter(other => other != name)
+}
+
+fn Model.would_move(self, from: Name, to: Name) -> Bool {
+  account = @account(from) else return false
+  not @is_abandoned and number_of(from, account) != number_of(to, account)
 }
 
 fn Model.unconverted(self) -> Size { @rows.count(row => not row.is_converted) }
@@ -223,12 +228,14 @@ fn take_step(edit map: Accounts, edit model: Model, step: Step) {
         :refused(why) => expect ending == :refused(why)
       }
     }
-    :rename(from, to) => if model.account(from) is none {
-      expect map.rename(from, to) fails :no_such_entry
+    :rename(from, to, may_move) => if model.account(from) is none {
+      expect map.rename(from, to, may_move) fails :no_such_entry
     } else if to != from and model.account(to) is not none {
-      expect map.rename(from, to) fails :name_taken
+      expect map.rename(from, to, may_move) fails :name_taken
+    } else if not may_move and model.would_move(from, to) {
+      expect map.rename(from, to, may_move) fails :would_move
     } else {
-      map.rename(from, to)
+      map.rename(from, to, may_move)
       model.rename(from, to)
     }
     :remove(name) => {
@@ -469,20 +476,20 @@ test "a walk gives what the model had when it began" (
 // Steps that are drawn freely seldom rename an entry twice, or to a name that a walk has yet to
 // give. This renames before each step, from a start that has every kind of entry and a free name.
 test "renames follow the model, in a walk and while entries move back" (
-  steps: List<(Name, Name, Step)>,
+  steps: List<(Name, Name, Bool, Step)>,
   abandon_at: Limit?,
 ) {
   names = [Name.ann, Name.bo, Name.cy, Name.di]
   start = Map.of(names, name => (name, Account { number: 0, balance: u8(Int(name)) }))
   setup: List<Step> = [:touch(:ann), :touch(:bo), :touch(:cy), :assign_key(:ann, 1), :begin_walk]
   var (map, model) = after_steps(start, setup)
-  for at, (from, to, step) in steps {
+  for at, (from, to, may_move, step) in steps {
     if abandon_at == at and map.progress().unconverted < map.size() {
       expect map.abandon(0) is none
       model.is_abandoned = true
     }
 
-    for next in [Step.rename(from, to), step] {
+    for next in [Step.rename(from, to, may_move), step] {
       take_step(edit map, edit model, next)
       expect_same_answers(edit map, model)
     }

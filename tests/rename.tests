@@ -95,18 +95,21 @@ test "abandoning hands back each entry under its latest name" {
 
 fn name_size(name: Str, _account: Account) -> Int { name.size }
 
-test "if the function reads the name, a rename moves the entry as any write would" {
+test "a rename that's allowed to move an entry does so as any write would" {
   var map = Accounts.new(by_name([("ann", 0, 0), ("bo", 0, 0), ("cy", 0, 0)]), name_size)
   map.convert(3)
   map.assign_key("bo", 9)
   map.rename("bo", "ed")
   expect map.old_key_of(9) == "ed"
 
-  map.rename("ed", "rob")
+  expect map.rename("ed", "rob") fails :would_move
+  expect map.old_key_of(9) == "ed"
+
+  map.rename("ed", "rob", may_move: true)
   expect map.colliding_on(3).sorted() == ["ann", "rob"] and map.get_by_new(9) is none
 
   // The assignment has ended for good.
-  map.rename("rob", "bo")
+  map.rename("rob", "bo", may_move: true)
   expect map.colliding_on(2).sorted() == ["bo", "cy"] and map.old_key_of(3) == "ann"
 }
 
@@ -120,8 +123,35 @@ fn numbered_by_table() -> ChangingMap<Text, Int, Int> {
 
 test "renames don't give one account's number to another" {
   var map = numbered_by_table()
-  map.rename("ann", "anna") catch _ {}
-  map.rename("bo", "ann") catch _ {}
+  expect map.rename("ann", "anna") fails :would_move
+  expect map.rename("bo", "ann") fails :name_taken
   map.convert(10)
   expect map.finish() == Map.of_pairs([(7, 50), (8, 20)])
+}
+
+test "a table's user can allow the move, and then reinstate the entry's number" {
+  var map = numbered_by_table()
+  expect map.rename("ann", "bo") fails :name_taken
+  expect map.rename("ann", "anna") fails :would_move
+  expect "{map.progress()}" == "0 of 2 converted, 0 set aside in 0 collisions"
+
+  map.rename("ann", "anna", may_move: true)
+  map.reinstate("anna", 7)
+
+  // The table gives 0 for both of these names.
+  map.rename("anna", "annie")
+  expect map.old_key_of(7) == "annie"
+
+  // This is refused even though the table's key for Ann is the one that Annie has.
+  expect map.rename("annie", "ann") fails :would_move
+  map.convert(10)
+  expect map.finish() == Map.of_pairs([(7, 50), (8, 20)])
+}
+
+test "while the change is being abandoned, a rename needn't be allowed to move" {
+  var map = numbered_by_table()
+  map.convert(2)
+  expect map.abandon(1) is none
+  map.rename("ann", "anna")
+  expect map.abandon(10) == Map.of_pairs([("anna", 50), ("bo", 20)])
 }
