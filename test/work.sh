@@ -65,6 +65,8 @@ var map = midway(); _ = map.abandon(30_000)
   for key in [20_000, 90_000] { map.rename(key, -key) }; map.peek(-20_000) == 20_000
 var map = midway(); _ = map.abandon(59_990)
   map.abandon(10)?.size == 100_000
+var map = one_collision(100_000)
+  map.assign_key(map.collisions(1)[0].old_keys[0], 1); map.progress().converted == 1
 var map = begin(100_000); map.convert(100_000)
   map.get_by_new(-1) is none
   map.finish().size == 100_000

@@ -16,6 +16,13 @@ pub fn plain_map(size: Size) -> Map<Int, Int> {
 
 pub fn begin(size: Size) -> Numbers { Numbers.new(plain_map(size), value_as_key) }
 
+// Every entry has landed on 0.
+pub fn one_collision(size: Size) -> Numbers {
+  var map = begin(size)
+  for key in 0..size { map.put(key, 0) }
+  map
+}
+
 // Of 100,000 entries, the first 20,000 are converted, the next 20,000 collide in pairs, and the
 // next 20,000 are all in one collision. The rest are unconverted.
 pub fn midway() -> Numbers {
