@@ -5,7 +5,7 @@ import rekey { ChangingMap, WalkId }
 import runtime
 import sim
 import tasks
-import ./numbers { Numbers, begin, plain_map, value_as_key }
+import ./numbers { Numbers, begin, one_collision, plain_map, value_as_key }
 
 const size = 5000
 
@@ -69,6 +69,22 @@ test "beginning a walk asks for no memory, and each page only for its own record
   for _ in 1..size / 10 {
     expect sim.bytes_allocated(() => _ = map.next_page(walk, 10)) == first
   }
+}
+
+// Returns the bytes that each way of listing asks for, to show `wanted` entries of a collision.
+fn bytes_to_list(map: Numbers, wanted: Size) -> (Int, Int) {
+  by_search = sim.bytes_allocated(() => _ = map.collisions(1)[0].old_keys.first_items(wanted))
+  by_key = sim.bytes_allocated(() => _ = map.colliding_on(0).first_items(wanted))
+  (by_search, by_key)
+}
+
+test "a listing asks for no more memory because its collision has more entries" (
+  wanted: u8,
+  more: u8,
+) {
+  least = max(Int(wanted), 2)
+  expect bytes_to_list(one_collision(least + more), wanted)
+    == bytes_to_list(one_collision(least), wanted)
 }
 
 // A value this large dwarfs the tables, so the bytes that are asked for count its copies.
