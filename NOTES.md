@@ -28,14 +28,14 @@ None.
 22. No rename changes an entry's new key, or the one that it would convert to, unless I allowed it.
 
 ## Other rules
-- The order of entries isn't kept. Nor is it promised which entries a batch takes, or in what order collisions are listed.
+- The order of entries isn't kept. Nor is it promised which entries a batch takes, in what order collisions are listed, or which entries a limited listing shows.
 - If both collisions and unconverted entries remain, `finish` reports the collisions. It reports an open walk only if nothing else is in the way.
 - `assign_key` refuses a key that an entry has already landed on. An unconverted entry may still land there later, which is a new collision.
 - An update is one write. If its closure changes what the function gives and then changes it back, an assigned key stays.
 - `keep_only` compares names and nothing else. It goes ahead if a value has been written since I listed it, or if another entry in the collision now has a name that I saw.
 - If `keep_only` rules for an entry that collided on its assigned key, the assignment goes on as it was.
 - If an update's closure fails partway, the entry moves to the key that its value then calls for.
-- While a change is being abandoned, nothing converts, no collisions are listed, rulings fail with `:not_in_collision` and `new_key_of` is none. `progress` counts the entries that have yet to move back as converted or set aside, and counts the collisions among them.
+- While a change is being abandoned, nothing converts, no collisions are listed, `collision_size` is 0, rulings fail with `:not_in_collision` and `new_key_of` is none. `progress` counts the entries that have yet to move back as converted or set aside, and counts the collisions among them.
 - `abandon(0)` gives up the change without moving anything. If there's nothing to move back, it returns the Map at once, so its result mustn't be discarded.
 - The page that gives a walk's last record says that it's over. A walk of an empty map stays open until its first page, which ends it even if it's a page of 0.
 - A reinstated key counts as assigned, even if it's the key that the function gives, so a walk that begins later shows it.

@@ -46,7 +46,8 @@ demo/main.stet is a longer example, which merges two entries, handles each kind 
 | `rename(from, to, may_move = false)` | Gives an entry another old key, and converts it. See Renaming. |
 | `peek(old)`, `new_key_of(old)` | Borrow an entry's value or its new key, without converting it. |
 | `get_by_new(new)`, `update_by_new(new, change)`, `remove_by_new(new)`, `old_key_of(new)` | Use an entry by its new key. See below for a miss. |
-| `collisions(limit)`, `colliding_on(new)` | List what's waiting for a ruling. |
+| `collisions(limit, max_entries)`, `colliding_on(new, max_entries)` | List what's waiting for a ruling, with at most `max_entries` entries for each collision. Leave that out to list them all. |
+| `collision_size(new)` | Counts all the entries that collide on a key, and is 0 if none do. Each `Collision` that's listed has this as its `size`. |
 | `keep_only(old, seen)` | Rules for one entry, and removes and returns its rivals. `seen` names the entries that you saw in the collision, the winner included. |
 | `assign_key(old, new)` | Rules that an entry gets a different new key. See below for how long that lasts. |
 | `begin_walk()`, `next_page(walk, limit)`, `stop_walk(walk)` | List the entries in pages, as they stood when the walk began. `walk` is the `WalkId` that `begin_walk` returned. |
@@ -171,7 +172,7 @@ fn main() {
 - **`reinstate`** gives an entry a key, and converts that entry alone. It needs no collision, and if the key is taken, the entries collide. The key lasts as an assigned one does, going by the entry's value at that moment, so reinstate before you write. It fails with `:abandoned`, or else `:no_such_entry`, and then changes nothing.
 
 ## Pauses
-No call converts more entries than you ask it to. Only these take time in proportion to the map's size, as a plain `Map` does when it grows: the one that sets up the new tables when a few entries have reached them, one that makes a table grow because entries were added, set aside, assigned keys or had them reinstated, and the one that ends the change, which frees the keys and tables that are no longer needed, and whatever your function holds. Listing a collision, or `keep_only`, takes time in proportion to that collision's size.
+No call converts more entries than you ask it to. Only these take time in proportion to the map's size, as a plain `Map` does when it grows: the one that sets up the new tables when a few entries have reached them, one that makes a table grow because entries were added, set aside, assigned keys or had them reinstated, and the one that ends the change, which frees the keys and tables that are no longer needed, and whatever your function holds. A listing takes time in proportion to what it lists, and `keep_only` to the names that you give it.
 
 A walk adds two pauses. Its own tables start empty, and grow in the calls that move, write or remove entries which it has yet to give, batches included. They're freed by its last page, by the call that stops it or by the `abandon` that drops it. Otherwise a page takes time in proportion to the number that you ask for.
 

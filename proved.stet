@@ -185,8 +185,9 @@ pub type Call =
   | rename(Text, Text, Bool)
   | remove(Text)
   | remove_by_new(Int)
-  | collisions(Size)
-  | colliding_on(Int)
+  | collisions(Size, Size)
+  | colliding_on(Int, Size)
+  | collision_size(Int)
   | keep_only(Text, List<Text>)
   | assign_key(Text, Int)
   | reinstate(Text, Int)
@@ -222,8 +223,9 @@ pub fn make_call(edit map: Numbered, call: Call) {
     :rename(from, to, may_move) => map.rename(from, to, may_move)
     :remove(name) => _ = map.remove(name)
     :remove_by_new(number) => _ = map.remove_by_new(number)
-    :collisions(limit) => _ = map.collisions(limit)
-    :colliding_on(number) => _ = map.colliding_on(number)
+    :collisions(limit, max_entries) => _ = map.collisions(limit, max_entries)
+    :colliding_on(number, max_entries) => _ = map.colliding_on(number, max_entries)
+    :collision_size(number) => _ = map.collision_size(number)
     :keep_only(name, seen) => _ = map.keep_only(name, seen)
     :assign_key(name, number) => map.assign_key(name, number)
     :reinstate(name, number) => map.reinstate(name, number)

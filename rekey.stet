@@ -148,8 +148,9 @@ ClosureFailure is Shown {
   }
 }
 
-// Two or more entries that have landed on one new key.
-pub data Collision<Old, New> { new_key: New, old_keys: List<Old> }
+// Two or more entries that have landed on one new key. `size` counts them all, even if a limit left
+// some out of `old_keys`.
+pub data Collision<Old, New> { new_key: New, old_keys: List<Old>, size: Size }
 
 // Why a ruling was refused.
 pub type BadRuling = not_in_collision | key_taken | wrong_names
@@ -551,19 +552,23 @@ pub fn ChangingMap.remove_by_new(edit self, new_key: New) -> ignorable V? fails 
   @remove(old_key)
 }
 
-// Returns `limit` of the collisions that wait for a ruling, or all of them if there are fewer.
-pub fn ChangingMap.collisions(self, limit: Size) -> List<Collision<Old, New>> {
+// Returns `limit` of the collisions that wait for a ruling, or all of them if there are fewer. Each
+// lists at most `max_entries` of its entries.
+pub fn ChangingMap.collisions(
+  self,
+  limit: Size,
+  max_entries: Size = Size.largest(),
+) -> List<Collision<Old, New>> {
   require @stage is not :ended
   claim result.size == if @stage is :changing { min(limit, @progress().collisions) } else { 0 }
 
-  // Each is a real collision, with all of its entries, and none is listed twice.
+  // Each is a real collision, with its own entries and its full size, and none is listed twice.
   claim every found in result {
-    @is_contested(found.new_key) and every old_key: Old {
-      found.old_keys.has(old_key) == @has_landed_on(old_key, found.new_key)
-    }
+    @is_contested(found.new_key)
+      and found.size == @collision_size(found.new_key)
+      and @is_listing(found.old_keys, found.new_key, max_entries)
   }
 
-  claim every found in result { found.old_keys.size == @colliding_on(found.new_key).size }
   claim every i in 0..result.size {
     every j in 0..i { result[i].new_key != result[j].new_key }
   }
@@ -578,34 +583,46 @@ pub fn ChangingMap.collisions(self, limit: Size) -> List<Collision<Old, New>> {
   if @stage is :abandoning { return [] }
   proof @groups_are_collisions()
   groups = @entries.set_aside.groups
-
-  // Without this step the proof takes a long search.
-  prove every at in 0..groups.size {
-    every old_key: Old {
-      groups.value_at(at).keys().has(old_key) == @has_landed_on(old_key, groups.key_at(at))
-    }
-  }
-
   List.filled_by(min(limit, groups.size), at => {
-    Collision { new_key: groups.key_at(at), old_keys: groups.value_at(at).keys() }
+    group = groups.value_at(at)
+    Collision {
+      new_key: groups.key_at(at),
+      old_keys: first_keys(group, max_entries),
+      size: group.size,
+    }
   })
 }
 
-// Returns the old keys of the entries that collide on this key. It's empty if there's no collision.
-pub fn ChangingMap.colliding_on(self, new_key: New) -> List<Old> {
+// Returns the old keys of the entries that collide on this key, or `max_entries` of them if there
+// are more. It's empty if there's no collision.
+pub fn ChangingMap.colliding_on(
+  self,
+  new_key: New,
+  max_entries: Size = Size.largest(),
+) -> List<Old> {
   require @stage is not :ended
-  claim every old_key: Old {
-    result.has(old_key) == (@is_contested(new_key) and @has_landed_on(old_key, new_key))
-  }
-
-  claim every i in 0..result.size {
-    every j in 0..i { result[i] != result[j] }
+  claim if @is_contested(new_key) {
+    @is_listing(result, new_key, max_entries)
+  } else {
+    result.is_empty()
   }
 
   if @stage is :abandoning { return [] }
   proof @storage_matches(new_key)
   group = @entries.set_aside.group(new_key) else return []
-  group.keys()
+  first_keys(group, max_entries)
+}
+
+// Counts the entries that collide on this key, without listing them. It's 0 if there's no
+// collision.
+pub fn ChangingMap.collision_size(self, new_key: New) -> Size {
+  require @stage is not :ended
+  claim (result > 0) == @is_contested(new_key)
+
+  if @stage is :abandoning { return 0 }
+  proof @storage_matches(new_key)
+  group = @entries.set_aside.group(new_key) else return 0
+  group.size
 }
 
 // Rules that an entry keeps the key that it collided on. Its rivals are removed and returned, for
@@ -961,6 +978,10 @@ fn refile<Old: Key + Copy + Owned, New: Key + Copy + Owned, V: Owned>(
   entries.move_to(old_key, new_key)
 }
 
+fn first_keys<K: Key + Copy + Owned>(keys: Set<K>, limit: Size) -> List<K> {
+  List.filled_by(min(limit, keys.size), at => copy keys.key_at(at))
+}
+
 // The claims above are written in terms of these definitions, which are never compiled.
 
 pub spec fn ChangingMap.is_unconverted(self, old_key: Old) -> Bool {
@@ -1000,6 +1021,19 @@ pub spec fn ChangingMap.is_contested(self, new_key: New) -> Bool {
 
 pub spec fn ChangingMap.awaits_ruling(self, old_key: Old) -> Bool {
   @entries.new_key_of(old_key) is some(new_key) and @is_contested(new_key)
+}
+
+// These are different entries that have landed on this key, and only the limit leaves any out.
+pub spec fn ChangingMap.is_listing(self, names: [Old], new_key: New, limit: Size) -> Bool {
+  @stage is :changing
+    and names.size == min(limit, @collision_size(new_key))
+    and (every name in names { @has_landed_on(name, new_key) })
+    and (every i in 0..names.size {
+      every j in 0..i { names[i] != names[j] }
+    })
+    and every name: Old {
+      if @has_landed_on(name, new_key) and limit >= @collision_size(new_key) { names.has(name) }
+    }
 }
 
 // These are the names of just the entries that have landed where this one has.

@@ -211,6 +211,20 @@ test "no more collisions are listed than were asked for" {
   expect Set.of(listed.map(found => found.new_key)).size == listed.size
 }
 
+test "a listing can be limited, and a ruling can't go by part of one" {
+  var map = accounts([("ann", 8), ("bo", 8), ("cy", 8)])
+  map.convert(3)
+  (max_entries, expected) = each((0, 0), (2, 2), (10, 3))
+  found = map.collisions(1, max_entries)[0]
+  expect found.new_key == 8 and found.size == 3 and map.collision_size(8) == 3
+  for names in [found.old_keys, map.colliding_on(8, max_entries)] {
+    expect names.size == expected and ["ann", "bo", "cy"].count(name => names.has(name)) == expected
+  }
+
+  two = map.colliding_on(8, max_entries: 2)
+  expect map.keep_only(two[0], two) fails :wrong_names
+}
+
 test "a ruling for one entry hands back its rivals" {
   var map = three_who_collide()
   losers = map.keep_only("anne", ["ann", "anne", "annie"])
@@ -423,6 +437,7 @@ type Method =
   | remove_by_new
   | collisions
   | colliding_on
+  | collision_size
   | keep_only
   | assign_key
   | reinstate
@@ -452,6 +467,7 @@ fn call(edit map: Accounts, method: Method) {
     :remove_by_new => _ = map.remove_by_new(1)
     :collisions => _ = map.collisions(1)
     :colliding_on => _ = map.colliding_on(1)
+    :collision_size => _ = map.collision_size(1)
     :keep_only => _ = map.keep_only("ann", ["ann"])
     :assign_key => map.assign_key("ann", 2)
     :reinstate => map.reinstate("ann", 2)

@@ -115,6 +115,21 @@ fn rule_and_finish(size: Size) {
   }
 }
 
+fn assign_all_and_finish(size: Size) {
+  var accounts = begin(size, same_number), rulings = 0
+  convert_all(edit accounts)
+  time("list one entry and assign", () => {
+    [collision] = accounts.collisions(1, max_entries: 1) else return false
+    rulings += 1
+    accounts.assign_key(collision.old_keys[0], rulings)
+    true
+  })
+
+  if rulings != size - 1 or accounts.finish().keys().sorted() != List.filled_by(size, key => key) {
+    panic("the rulings didn't give each entry a key of its own")
+  }
+}
+
 // Between pages, a batch converts and money moves between accounts. The records start a new change.
 fn walk_and_start_again(size: Size) {
   var accounts = begin(size, own_number), rng = random.new(1)
@@ -217,6 +232,8 @@ fn main() {
   use_and_finish(size)
   Console.print("\nRuling when the entries collide in pairs")
   rule_and_finish(size)
+  Console.print("\nRuling when every entry has landed on one key")
+  assign_all_and_finish(size)
   Console.print("\nWalking a change that's in use, and starting it again")
   walk_and_start_again(size)
   Console.print("\nWriting every entry while a walk waits")

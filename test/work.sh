@@ -66,7 +66,8 @@ var map = midway(); _ = map.abandon(30_000)
 var map = midway(); _ = map.abandon(59_990)
   map.abandon(10)?.size == 100_000
 var map = one_collision(100_000)
-  map.assign_key(map.collisions(1)[0].old_keys[0], 1); map.progress().converted == 1
+  map.assign_key(map.collisions(1, max_entries: 1)[0].old_keys[0], 1); map.progress().converted == 1
+  map.colliding_on(0, max_entries: 10).size == 10 and map.collision_size(0) == 100_000
 var map = begin(100_000); map.convert(100_000)
   map.get_by_new(-1) is none
   map.finish().size == 100_000

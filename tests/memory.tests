@@ -73,8 +73,8 @@ test "beginning a walk asks for no memory, and each page only for its own record
 
 // Returns the bytes that each way of listing asks for, to show `wanted` entries of a collision.
 fn bytes_to_list(map: Numbers, wanted: Size) -> (Int, Int) {
-  by_search = sim.bytes_allocated(() => _ = map.collisions(1)[0].old_keys.first_items(wanted))
-  by_key = sim.bytes_allocated(() => _ = map.colliding_on(0).first_items(wanted))
+  by_search = sim.bytes_allocated(() => _ = map.collisions(1, max_entries: wanted))
+  by_key = sim.bytes_allocated(() => _ = map.colliding_on(0, max_entries: wanted))
   (by_search, by_key)
 }
 

@@ -340,6 +340,10 @@ fn refusal<E>(call: fn() fails E) -> E? {
   none
 }
 
+fn is_part_of(listed: [Name], all: [Name], limit: Size) -> Bool {
+  listed.size == min(limit, all.size) and all.count(name => listed.has(name)) == listed.size
+}
+
 fn expect_same_answers(edit map: Accounts, model: Model) {
   // A refusal comes first, so that the rest shows that it changed nothing.
   if model.why_unfinished() is some(expected) { expect refusal(() => _ = map.finish()) == expected }
@@ -363,6 +367,10 @@ fn expect_same_answers(edit map: Accounts, model: Model) {
 
     colliding = if model.collisions().has(number) { model.landed_on(number) } else { [] }
     expect map.colliding_on(number).sorted_by(name => Int(name)) == colliding
+    expect map.collision_size(number) == colliding.size
+    for max_entries in [0, 2] {
+      expect is_part_of(map.colliding_on(number, max_entries), colliding, max_entries)
+    }
   }
 
   expect map.collisions(9).map(found => found.new_key).sorted() == model.collisions()
@@ -371,6 +379,15 @@ fn expect_same_answers(edit map: Accounts, model: Model) {
     expect listed.size == min(limit, model.collisions().size)
     for found in listed {
       expect found.old_keys.sorted_by(name => Int(name)) == model.landed_on(found.new_key)
+    }
+  }
+
+  for max_entries in [0, 2] {
+    listed = map.collisions(9, max_entries)
+    expect listed.map(found => found.new_key).sorted() == model.collisions()
+    for found in listed {
+      colliding = model.landed_on(found.new_key)
+      expect found.size == colliding.size and is_part_of(found.old_keys, colliding, max_entries)
     }
   }
 
