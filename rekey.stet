@@ -655,7 +655,7 @@ pub fn ChangingMap.keep_only(edit self, winner: Old, seen: [Old]) -> List<(Old, 
 
   new_key = @contested_key_of(winner) else fail :not_in_collision
   proof @storage_matches(new_key)
-  if @entries.set_aside.groups[new_key] != Set.of(seen) { fail :wrong_names }
+  if not has_exactly(@entries.set_aside.groups[new_key], seen) { fail :wrong_names }
 
   var losers = List<(Old, V)>()
   group = @colliding_on(new_key)
@@ -979,7 +979,21 @@ fn refile<Old: Key + Copy + Owned, New: Key + Copy + Owned, V: Owned>(
 }
 
 fn first_keys<K: Key + Copy + Owned>(keys: Set<K>, limit: Size) -> List<K> {
+  claim result.size == min(limit, keys.size)
+  claim every at in 0..result.size { result[at] == keys.key_at(at) }
+  claim every key: K {
+    if limit >= keys.size { result.has(key) == keys.has(key) }
+  }
+
   List.filled_by(min(limit, keys.size), at => copy keys.key_at(at))
+}
+
+// This takes time in proportion to `names`, however many keys there are.
+fn has_exactly<K: Key + Copy + Owned>(keys: Set<K>, names: [K]) -> Bool {
+  claim result == every key: K { names.has(key) == keys.has(key) }
+
+  named = Set.of(names)
+  named.has_all(keys) and keys.has_all(named)
 }
 
 // The claims above are written in terms of these definitions, which are never compiled.
