@@ -11,7 +11,7 @@ None.
 5. The change can't be completed while a collision is unresolved, an entry is unconverted or a walk is open.
 6. Abandoning gives me back every entry under its latest old key, with all that I wrote.
 7. No call makes me wait for the whole map to convert, or to convert back.
-8. A pause is in proportion to the map's size only in the places that README.md lists.
+8. A pause is in proportion to the map's size only in the places that README.md lists, however the change is kept or built.
 9. An entry is added only by its old key.
 10. A write moves the entry to the key that its value calls for. A rename is a write.
 11. A hit by new key is given while entries remain unconverted, for writes and removals too.

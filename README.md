@@ -172,11 +172,20 @@ fn main() {
 - **`reinstate`** gives an entry a key, and converts that entry alone. It needs no collision, and if the key is taken, the entries collide. The key lasts as an assigned one does, going by the entry's value at that moment, so reinstate before you write. It fails with `:abandoned`, or else `:no_such_entry`, and then changes nothing.
 
 ## Pauses
-No call converts more entries than you ask it to. Only these take time in proportion to the map's size, as a plain `Map` does when it grows: the one that sets up the new tables when a few entries have reached them, one that makes a table grow because entries were added, set aside, assigned keys or had them reinstated, and the one that ends the change, which frees the keys and tables that are no longer needed, and whatever your function holds. A listing takes time in proportion to what it lists, and `keep_only` to the names that you give it.
+No call converts more entries than you ask it to. A listing takes time in proportion to what it lists, and `keep_only` to the names that you give it. In a native build, only these calls take time in proportion to the map's size, as a plain `Map` does when it grows or is freed:
+- The one that sets up the new tables, when a few entries have reached them.
+- One that makes a table grow because entries were added, set aside, assigned keys or had them reinstated.
+- One that ends a collision that was ever large, which frees its table of names. That can be any write, removal, ruling or `reinstate`, or a batch of abandoning.
+- The one that ends the change, which frees the keys and tables that are no longer needed, and whatever your function holds.
 
 A walk adds two pauses. Its own tables start empty, and grow in the calls that move, write or remove entries which it has yet to give, batches included. They're freed by its last page, by the call that stops it or by the `abandon` that drops it. Otherwise a page takes time in proportion to the number that you ask for.
 
-These are one machine's times from test/large.stet, with Text keys that change to Ints.
+How you keep and build a change can add more:
+- **Copying it** copies every entry, and dropping one frees them all. A copy also lacks the room that the original set aside, so any call that converts an entry there or moves one back may make a table grow. To avoid that, move the change and don't copy it.
+- **In a server's `shared_state`, every write copies the whole change,** which takes about 35 ms at 1 million entries. So does each batch, page or `get`, since they edit it too. Keep a large change behind a `shared` or `locked` port of your own, or in one task behind server/mailbox, where it's edited in place. A panic in your function or closure then costs more than one request (`stet doc SHARING.changing`).
+- **Built as JavaScript, any call can pause,** again and again. No room is set aside there, and the engine rebuilds its tables and collects garbage when it chooses. At 1 million entries, the longest batches took 50 to 320 ms, and the longest write during a walk took 800 ms. A Wasm build pauses where a native one does.
+
+These are one machine's times from a native build of test/large.stet, with Text keys that change to Ints.
 
 | | 1 million entries | 10 million |
 |-|-|-|
@@ -185,11 +194,16 @@ These are one machine's times from test/large.stet, with Text keys that change t
 | Setting up the new tables, once | 10 ms | 170 ms |
 | `finish` | 7 ms | 100 ms |
 | The longest batch, if every entry collides | 20 ms | 340 ms |
+| The update that ends such a collision | under 1 ms | 3 ms |
+| Copying a change that's half converted | 40 ms | 620 ms |
+| The longest batch in that copy | 7 to 45 ms | 5 ms |
 | `begin_walk` | under 1 ms | under 1 ms |
 | A page of 1,000, on average | 0.2 ms | 0.2 ms |
 | The longest write, if every entry is written while a walk waits | 40 ms | 510 ms |
 | `stop_walk` after that | 20 ms | 130 ms |
 | For comparison, a plain `Map`'s longest insert | 4 ms | 160 ms |
+
+Growing and freeing depend on how the machine gives out memory. On another, the update that ends the collision took 6 ms and 60 ms.
 
 ## What's proved
 These are proved for Text old keys, Int new keys and Int values, with any table as the key function. What they say about new keys, assigned keys and collisions holds until you abandon the change. After that, every lookup, write or removal by new key is refused.

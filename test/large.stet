@@ -130,6 +130,29 @@ fn assign_all_and_finish(size: Size) {
   }
 }
 
+// The last update ends the collision, which frees the table that held every entry's name.
+fn renumber_all(size: Size) {
+  var accounts = begin(size, own_number)
+  for number in 0..size { accounts.put(name_of(number), Account { number: 0 }) }
+  for number in 2..size { accounts.put(name_of(number), Account { number }) }
+  _ = time_once("the update that ends it", () => {
+    accounts.update(name_of(1), (edit account) => account.number = 1)
+  })
+
+  if accounts.finish().size != size { panic("an entry was lost") }
+}
+
+// A copy doesn't get the room that the original set aside for its new tables.
+fn copy_midway(size: Size) {
+  var accounts = begin(size, own_number)
+  accounts.convert(size / 2)
+  var copied = time_once("copy", () => copy accounts)
+  convert_all(edit accounts)
+  Console.print("and in the copy")
+  convert_all(edit copied)
+  if copied.finish() != accounts.finish() { panic("a copy ended with other entries") }
+}
+
 // Between pages, a batch converts and money moves between accounts. The records start a new change.
 fn walk_and_start_again(size: Size) {
   var accounts = begin(size, own_number), rng = random.new(1)
@@ -234,6 +257,10 @@ fn main() {
   rule_and_finish(size)
   Console.print("\nRuling when every entry has landed on one key")
   assign_all_and_finish(size)
+  Console.print("\nWriting every entry out of one collision")
+  renumber_all(size)
+  Console.print("\nGoing on with a copy that was made midway")
+  copy_midway(size)
   Console.print("\nWalking a change that's in use, and starting it again")
   walk_and_start_again(size)
   Console.print("\nWriting every entry while a walk waits")
