@@ -217,14 +217,16 @@ These are proved for Text old keys, Int new keys and Int values, with any table 
 - A miss by new key is called definite exactly when no entry is unconverted and none has that key.
 
 **Renaming**
-- A rename succeeds exactly when the entry exists and no other has the second name. A refusal changes nothing.
+- A rename succeeds exactly when the entry exists, no other has the second name, and either your function gives the same key under both names, you allow the move or the change is abandoned. A refusal changes nothing.
+- Unless you allow the move, the entry is then under the new key that it had, or would have converted to.
 - It adds, loses and overwrites no entry, changes no value and leaves every other entry's keys alone. It converts its entry, unless the change is abandoned.
 - If your function gives the same key under both names, the entry keeps its assigned key. If it had already converted, no collision starts or ends.
 
 **Collisions**
 - A key that two entries have landed on finds neither, and converting never ends a collision.
-- `keep_only` hands back every entry that it removes, and `assign_key` removes none.
-- `collisions` lists as many as you ask for, or all that there are, each once and with exactly the entries that are in it.
+- `keep_only` succeeds exactly when the winner is in a collision and you name just the entries that are in it. It removes no entry that you didn't name, and hands back every one that it removes. `assign_key` removes none.
+- `collisions` lists as many as you ask for, or all that there are, each once and with its full size.
+- Both ways of listing show as many of a collision's entries as you ask for, or all of them, each once, and no other entry.
 
 **Batches and endings**
 - `convert` and `abandon` move exactly as many entries as you ask for, or all that remain. No other call converts more than one.
@@ -234,7 +236,8 @@ These are proved for Text old keys, Int new keys and Int values, with any table 
 - `finish`'s `Map` has every entry under its new key, and `abandon`'s has every entry under its old key. Neither has anything else.
 
 **Walks and restarts**
-- A walk that reaches its end has given exactly the entries that were there when it began, each once, with the value and assigned key that it had then. That holds whatever you do between pages. A walk that begins after abandoning gives no assigned keys.
+- A walk that tells you it's over has given you exactly the entries that were there when it began, each once, with the value and assigned key that it had then. That holds whatever is done between pages, even if other callers stop it and begin their own, so long as only you page with its id. A walk that begins after abandoning gives no assigned keys.
+- Once a walk is over or stopped, paging it is refused and stopping it changes nothing, even while another is open. That lasts until its id comes round again, after 2^64 more walks.
 - Each page gives as many records as you ask for, or all that remain, and no call adds to those. The walk is over exactly when none remain.
 - Beginning a walk, paging and stopping change no entry and convert none.
 - `reinstate` puts its entry under that key, and leaves every value and every other entry's key alone.
@@ -255,11 +258,12 @@ Your own program doesn't inherit the proofs. If it says `must not panic`, its re
 `stet prove` also proves the package as the demo and test/large.stet use it. If one of those doesn't call a method, it lists that method's proof steps as "not proved, since this program doesn't build their code". That's only about that program, since proved.stet calls every method. But each program in this folder has to call `begin_walk`, or the prover can't read the function that a walk copies with. An importer needn't.
 
 ## What's only tested
-- **Pauses,** with Int keys and values. On 100,000 entries, test/work.sh checks that each kind of call, given a small batch or a small collision to list, takes no more work than converting about 30 entries, and that setting up the new tables takes under 2% of the work of converting them all. tests/memory.tests checks that `new` asks for no memory beyond the new tables' room, and that converting or renaming without collisions, `finish` and `abandon` ask for none. So no table is copied, rebuilt or grown there.
+- **Pauses,** with Int keys and values. On 100,000 entries, test/work.sh checks that each kind of call, given a small batch, listing or ruling, takes no more work than converting about 30 entries, and that setting up the new tables takes under 2% of the work of converting them all. tests/memory.tests checks that `new` asks for no memory beyond the new tables' room, and that converting or renaming without collisions, `finish` and `abandon` ask for none. So no table is copied, rebuilt or grown there. It also checks that a listing asks for no more memory because its collision is larger.
 - **What a walk copies.** tests/memory.tests checks that `begin_walk` asks for no memory, and that each value is copied once, at its page or by the first call that writes, renames or removes it before then.
 - **That a change holds no memory once it has ended,** nor a walk once it's over or stopped (tests/memory.tests).
 - **Other types of key and value,** including values that can't be copied. tests/model.tests compares generated calls with a plain list.
 - **That a closure's own `ClosureFailure` comes back whole,** as when one `update_by_new` is inside another.
+- **Keeping an entry's number by a rename and then `reinstate`,** though each of those calls is proved by itself.
 - **The messages** that progress and refusals print.
 
 The times above are only measured, and so is that calls are no slower for walks when none is open. test/large.stet checks that a million entries come through, and doesn't check its times. That a change isn't used after it has ended is checked on every call.

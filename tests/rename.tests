@@ -148,6 +148,19 @@ test "a table's user can allow the move, and then reinstate the entry's number" 
   expect map.finish() == Map.of_pairs([(7, 50), (8, 20)])
 }
 
+test "README.md's way of renaming keeps each number, even when one name goes to another entry" {
+  var map = numbered_by_table()
+  map.put("cy", 30)
+  for (from, to) in [("ann", "anna"), ("bo", "ann")] {
+    map.touch(from)
+    number: Int? = map.new_key_of(from)
+    map.rename(from, to, may_move: true)
+    map.reinstate(to, try number)
+  }
+
+  expect map.finish() == Map.of_pairs([(7, 50), (8, 20), (0, 30)])
+}
+
 test "while the change is being abandoned, a rename needn't be allowed to move" {
   var map = numbered_by_table()
   map.convert(2)
