@@ -42,6 +42,25 @@ test "a miss is only definite once every entry is converted" {
   expect accounts([]).get_by_new(9) is none
 }
 
+fn ann_and_bo_have_8() -> Accounts {
+  by_name = Map<Text, Account>.of_pairs([
+    ("ann", Account { number: 8, balance: 50 }),
+    ("bo", Account { number: 8, balance: 20 }),
+  ])
+
+  Accounts.new(by_name, number_of)
+}
+
+test "a removal by new key takes a hit, though an unconverted entry will land on that key" {
+  var map = ann_and_bo_have_8()
+  map.touch("ann")
+  expect map.remove_by_new(8) == Account { number: 8, balance: 50 }
+  expect map.get_by_new(8) fails :not_yet_known
+
+  map.convert(10)
+  expect map.finish() == Map.of_pairs([(8, Account { number: 8, balance: 20 })])
+}
+
 test "entries that collide answer only to their old keys" {
   var map = accounts([("ann", 1), ("anne", 1), ("bo", 2)])
   map.convert(3)
@@ -277,6 +296,19 @@ test "a ruling doesn't follow its winner into another collision" {
   expect map.keep_only("bo", ["bo", "ed"]) == [("ed", ed)]
 }
 
+test "a ruling goes by names, even if another entry has taken one since the listing" {
+  var map = accounts([])
+  map.put("bo", Account { number: 8, balance: 20 })
+  map.put("cy", Account { number: 8, balance: 30 })
+  seen = map.colliding_on(8)
+  expect seen.sorted() == ["bo", "cy"]
+  map.remove("cy")
+  map.put("cy", Account { number: 8, balance: 900 })
+
+  expect map.keep_only("bo", seen) == [("cy", Account { number: 8, balance: 900 })]
+  expect map.finish() == Map.of_pairs([(8, Account { number: 8, balance: 20 })])
+}
+
 test "a ruling can only give an entry a key that's free" {
   var map = three_who_collide()
   expect map.assign_key("ann", 1) fails :key_taken
@@ -372,6 +404,17 @@ test "reinstating needs no collision, and converts that entry alone" {
   var map = accounts([("ann", 8), ("bo", 8)])
   map.reinstate("bo", 9)
   expect map.old_key_of(9) == "bo" and map.new_key_of("ann") is none
+}
+
+test "an entry that's read before it's reinstated is under the function's key meanwhile" {
+  var map = ann_and_bo_have_8()
+  bo = Account { number: 8, balance: 20 }
+  expect map.get("bo") == bo
+  expect map.old_key_of(8) == "bo" and map.get_by_new(8) == bo
+
+  map.reinstate("bo", 9)
+  map.convert(10)
+  expect map.finish() == Map.of_pairs([(8, Account { number: 8, balance: 50 }), (9, bo)])
 }
 
 test "a reinstated key may be taken, and replaces an earlier assignment" {

@@ -158,6 +158,23 @@ test "stopping a walk that's over leaves the next one open" {
   expect page.is_over and describe(page.records) == "ann 7/50, bo 8/20, cy 9/30, di 10/40"
 }
 
+test "a walk that's open when the change is copied goes on in each, by itself" {
+  var original = converted([("ann", 7, 50), ("bo", 8, 20)])
+  walk = original.begin_walk()
+  var copied = copy original
+  expect copied.update("ann", (edit account) => account.balance = 0)
+
+  bo = Account { number: 8, balance: 20 }
+  copied_page = copied.next_page(walk, 10)
+  expect copied_page.is_over and describe(copied_page.records) == "ann 7/50, bo 8/20"
+  expect copied.finish() == Map.of_pairs([(7, Account { number: 7, balance: 0 }), (8, bo)])
+
+  expect original.finish() fails :walk_open
+  page = original.next_page(walk, 10)
+  expect page.is_over and describe(page.records) == "ann 7/50, bo 8/20"
+  expect original.finish() == Map.of_pairs([(7, Account { number: 7, balance: 50 }), (8, bo)])
+}
+
 test "a walk goes on while entries move back, and doesn't hold that up" {
   var map = converted([("ann", 8, 0), ("bo", 8, 0), ("cy", 10, 30)])
   map.assign_key("bo", 9)
@@ -235,6 +252,18 @@ test "starting again puts back a collision on an assigned key" {
   again.convert(3)
   expect again.old_key_of(8) == "ann" and again.colliding_on(9).sorted() == ["bo", "di"]
   expect again.reinstate("ed", 9) fails :no_such_entry
+}
+
+test "a walk shows a reinstated key that's the function's own, until the number changes" {
+  var map = unconverted([("ann", 7, 50)])
+  map.reinstate("ann", 7)
+  expect describe(whole_walk(edit map)) == "ann 7/50 assigned 7"
+
+  for number in [8, 7] {
+    expect map.update("ann", (edit account) => account.number = number)
+  }
+
+  expect describe(whole_walk(edit map)) == "ann 7/50"
 }
 
 test "a walk gives each entry under the name that it had when the walk began" {
