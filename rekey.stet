@@ -3,6 +3,8 @@
 
 pub module
 
+part parts/converting
+part parts/lookups
 part proofs/rekey
 
 import ./entries { Entries }
@@ -104,33 +106,6 @@ pub type ChangingMap<Old: Key + Copy + Owned, New: Key + Copy + Owned, V: Owned>
 // A change has ended once it has handed its entries over as a plain Map. Using it after that is a
 // bug, and panics, since a read would miss entries that exist and a write would be lost.
 pub type Stage = changing | abandoning | ended
-
-// Every entry is counted in exactly one of the first three. `collisions` is the number of new keys
-// that the entries which are set aside have landed on.
-pub data Progress { unconverted: Size, converted: Size, set_aside: Size, collisions: Size }
-
-Progress is Shown {
-  fn text(self) -> Text {
-    total = (@unconverted + @converted + @set_aside).with_commas()
-    converted = @converted.with_commas()
-    set_aside = @set_aside.with_commas()
-    collisions = @collisions.with_noun("collision", "collisions")
-    "{converted} of {total} converted, {set_aside} set aside in {collisions}"
-  }
-}
-
-// Why a new key can't be answered with either an entry or a definite miss.
-pub type NoAnswer = not_yet_known | collision | abandoned
-
-NoAnswer is Shown {
-  fn text(self) -> Text {
-    match self {
-      :not_yet_known => "no entry has that key so far, but some are still unconverted"
-      :collision => "several entries have that key, and are waiting for a ruling"
-      :abandoned => "the change has been abandoned, so only old keys work"
-    }
-  }
-}
 
 // Holds a failure of `update_by_new`'s closure that would otherwise look like the call's own. It's
 // `:nested` if the closure failed with one of these, as it may if it calls `update_by_new` too.
@@ -240,137 +215,6 @@ pub fn ChangingMap.new(
   }
 
   ChangingMap { scheme: Scheme { new_key_for }, entries: Entries.new(map), walk: Walk.closed() }
-}
-
-pub fn ChangingMap.size(self) -> Int {
-  require @stage is not :ended
-
-  @entries.size()
-}
-
-pub fn ChangingMap.progress(self) -> Progress {
-  require @stage is not :ended
-  claim result.unconverted + result.converted + result.set_aside == @size()
-
-  // Each count is of a table that holds just the entries that it's meant to count. The claims of
-  // `collisions` do the same for the last one.
-  claim result.unconverted == @entries.unconverted.size and every old_key: Old {
-    @entries.unconverted.has(old_key) == @is_unconverted(old_key)
-  }
-
-  claim result.set_aside == @entries.set_aside.size() and every old_key: Old {
-    if @stage is :changing {
-      (@entries.set_aside.get(old_key) is not none) == @awaits_ruling(old_key)
-    }
-  }
-
-  proof @groups_are_collisions()
-  Progress {
-    unconverted: @entries.unconverted.size,
-    converted: @entries.converted.size(),
-    set_aside: @entries.set_aside.size(),
-    collisions: @entries.set_aside.groups.size,
-  }
-}
-
-// Converts `limit` entries, or all that remain if there are fewer.
-pub fn ChangingMap.convert(edit self, limit: Size) {
-  require @stage is not :ended
-  claim @has_same_entries(old self)
-  claim if @stage is :changing {
-    @progress().unconverted == max((old self).progress().unconverted - limit, 0)
-  } else {
-    identical(self, old self)
-  }
-
-  if @stage is :abandoning { return }
-  for done in 0..min(limit, @entries.unconverted.size) {
-    invariant @entries.unconverted.size == old @entries.unconverted.size - done
-
-    // Taking the last one leaves no gap to fill.
-    old_key = copy @entries.unconverted.key_at(@entries.unconverted.size - 1)
-    @touch(old_key)
-  }
-}
-
-// Converts one entry, if it exists and is still unconverted.
-pub fn ChangingMap.touch(edit self, old_key: Old) {
-  require @stage is not :ended
-  claim @has_same_entries(old self) and @entries.agrees_except(old @entries, old_key)
-  claim if @stage is :changing {
-    not @is_unconverted(old_key)
-      and @progress().unconverted
-        == (old self).progress().unconverted - Int((old self).is_unconverted(old_key))
-  }
-
-  if @entries.unconverted.has(old_key) { refile(edit @entries, edit @scheme, @stage, old_key) }
-}
-
-// Touches an entry, and returns a copy of its value. For a value that's large or can't be copied,
-// call `touch` and then `peek`.
-pub fn ChangingMap.get<Old, New, V: Owned + Copy>(edit self, old_key: Old) -> V? {
-  require @stage is not :ended
-  claim identical(result, (old self).peek(old_key)) and @has_same_entries(old self)
-  claim @only_wrote(old self, old_key)
-
-  @touch(old_key)
-  copy try @entries.get(old_key)
-}
-
-// Returns an entry's value without converting the entry or copying the value.
-pub fn ChangingMap.peek(self, old_key: Old) -> read V? {
-  require @stage is not :ended
-
-  @entries.get(old_key)
-}
-
-// Returns the key that an entry has landed on, even if it's in a collision there. It's none if the
-// entry is unconverted, or doesn't exist.
-pub fn ChangingMap.new_key_of(self, old_key: Old) -> read New? {
-  require @stage is not :ended
-  claim every new_key: New { (result == new_key) == @has_landed_on(old_key, new_key) }
-
-  if @stage is :abandoning { none } else { @entries.new_key_of(old_key) }
-}
-
-// Returns the value of the entry that has this new key. None is a definite miss, and a miss that
-// isn't definite fails.
-pub fn ChangingMap.get_by_new(self, new_key: New) -> read V? fails NoAnswer {
-  require @stage is not :ended
-  claim if succeeds and result is none { @is_definite_miss(new_key) }
-  claim if @stage is :changing and @is_definite_miss(new_key) { succeeds and result is none }
-  claim if succeeds and result is not none {
-    any old_key: Old { @holds(old_key, new_key) }
-  }
-
-  claim every old_key: Old {
-    if @holds(old_key, new_key) { succeeds and identical(result, @peek(old_key)) }
-  }
-
-  claim (fails :collision) == @is_contested(new_key)
-  claim (fails :abandoned) == (@stage is :abandoning)
-
-  if @stage is :abandoning { fail :abandoned }
-  proof @storage_matches(new_key)
-  if @entries.converted.get_by_new(new_key) is some(value) { return value }
-  @confirm_miss(new_key)
-  none
-}
-
-// Returns the old key of the entry that `get_by_new` finds, and misses or fails as that does.
-pub fn ChangingMap.old_key_of(self, new_key: New) -> read Old? fails NoAnswer {
-  require @stage is not :ended
-  claim if succeeds and result is none { @is_definite_miss(new_key) }
-  claim if @stage is :changing and @is_definite_miss(new_key) { succeeds and result is none }
-  claim every old_key: Old { @holds(old_key, new_key) == (succeeds and result == old_key) }
-  claim (fails :collision) == @is_contested(new_key)
-  claim (fails :abandoned) == (@stage is :abandoning)
-
-  if @stage is :abandoning { fail :abandoned }
-  proof @storage_matches(new_key)
-  if @entries.converted.old_key_of(new_key) is some(old_key) { return old_key }
-  @confirm_miss(new_key)
-  none
 }
 
 // Adds or replaces an entry, and converts it. Returns the value that it replaced.
@@ -951,12 +795,6 @@ fn ChangingMap.contested_key_of(self, old_key: Old) -> read New? {
   @entries.set_aside.new_key_of(old_key)
 }
 
-// Given a key that no converted entry has, fails if any other entry has it or may turn out to.
-fn ChangingMap.confirm_miss(self, new_key: New) fails NoAnswer {
-  if @entries.set_aside.group(new_key) is not none { fail :collision }
-  if not @entries.unconverted.is_empty() { fail :not_yet_known }
-}
-
 // Moves an entry to the new key that its value calls for, unless the change has been abandoned.
 fn refile<Old: Key + Copy + Owned, New: Key + Copy + Owned, V: Owned>(
   edit entries: Entries<Old, New, V>,
@@ -1054,15 +892,6 @@ pub spec fn ChangingMap.is_listing(self, names: [Old], new_key: New, limit: Size
 pub spec fn ChangingMap.is_collision_of(self, old_key: Old, names: [Old]) -> Bool {
   every other: Old {
     names.has(other) == (@entries.new_key_of(other) == @entries.new_key_of(old_key))
-  }
-}
-
-// No entry is unconverted, and none should have this key.
-pub spec fn ChangingMap.is_definite_miss(self, new_key: New) -> Bool {
-  every old_key: Old {
-    if @entries.get(old_key) is some(value) {
-      not @is_unconverted(old_key) and @scheme.key_for(old_key, value) != new_key
-    }
   }
 }
 
