@@ -24,7 +24,6 @@ pub type ChangingMap<Old: Key + Copy + Owned, New: Key + Copy + Owned, V: Owned>
   scheme: Scheme<Old, New, V>,
   entries: Entries<Old, New, V>,
   walk: Walk<Old, New, V>,
-  latest_walk: WalkId = WalkId { serial: 0 },  // If a walk is open, it's this one.
   pub readonly stage: Stage = :changing,
 }
   // No entry is left under a stale key.
@@ -110,7 +109,8 @@ pub type ChangingMap<Old: Key + Copy + Owned, New: Key + Copy + Owned, V: Owned>
     @stage is :ended or @has_same_walk(old self)
   }
 
-  claim every pub method except [begin_walk] { @latest_walk == old @latest_walk }
+  // Only beginning a walk changes which one is the latest.
+  claim every pub method except [begin_walk] { @walk.serial == old @walk.serial }
 
 // A change has ended once it has handed its entries over as a plain Map. Using it after that is a
 // bug, and panics, since a read would miss entries that exist and a write would be lost.
@@ -131,7 +131,7 @@ pub fn ChangingMap.new(
       and result.is_unconverted(old_key) == (old map).has(old_key)
   }
 
-  ChangingMap { scheme: Scheme { new_key_for }, entries: Entries.new(map), walk: Walk.closed() }
+  ChangingMap { scheme: Scheme { new_key_for }, entries: Entries.new(map), walk: Walk.new() }
 }
 
 // The claims here and in parts/ use these terms, which are never compiled. Keep each apart from the

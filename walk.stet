@@ -1,4 +1,5 @@
-// Keeps what an open walk has yet to give, for the entries that have changed since it began.
+// Says which walk is open, if any, and keeps what it owes for the entries that have changed since
+// it began. parts/walks.stet says how this fits with the roll.
 
 // If only an entry's assigned key has changed, its value stays in the map, and is none here.
 data Saved<New, V> { value: V?, assigned_key: New? }
@@ -8,6 +9,7 @@ data Saved<New, V> { value: V?, assigned_key: New? }
 data Copied<V> { value: V? }
 
 pub type Walk<Old: Key + Copy + Owned, New: Key + Copy + Owned, V: Owned> {
+  pub readonly serial: u64,  // This counts the walks that have begun, and so names the latest.
   pub readonly is_open: Bool,
 
   // The calls that write can't copy a value themselves, since they also serve values that can't be.
@@ -19,14 +21,25 @@ pub type Walk<Old: Key + Copy + Owned, New: Key + Copy + Owned, V: Owned> {
     if @is_open { identical(@copied(value), some(value)) }
   }
 
-// This stores a function that's never called. If none of its type were stored, an importer that
-// never walks couldn't prove that its writes don't panic.
-pub fn Walk.closed() -> Walk<Old, New, V> {
-  Walk { is_open: false, copy_value: no_copy<V>, shows_assigned_keys: false, saved: Map() }
+pub fn Walk.new() -> Walk<Old, New, V> { Walk.closed(0) }
+
+// Begins the next walk.
+pub fn Walk.open<Old, New, V: Owned + Copy>(edit self, shows_assigned_keys: Bool) {
+  // Wrapping repeats an id only after 2^64 walks, and lets callers prove that this never panics.
+  serial = @serial +% 1
+  self = Walk { serial, is_open: true, copy_value: copy_of<V>, shows_assigned_keys, saved: Map() }
 }
 
-pub fn Walk.open<Old, New, V: Owned + Copy>(shows_assigned_keys: Bool) -> Walk<Old, New, V> {
-  Walk { is_open: true, copy_value: copy_of<V>, shows_assigned_keys, saved: Map() }
+// Frees all that was saved.
+pub fn Walk.close(edit self) { self = Walk.closed(@serial) }
+
+// The walk that has this serial has begun, and isn't yet over or stopped.
+pub fn Walk.is_open_as(self, serial: u64) -> Bool { @is_open and serial == @serial }
+
+// This stores a function that's never called. If none of its type were stored, an importer that
+// never walks couldn't prove that its writes don't panic.
+fn Walk.closed(serial: u64) -> Walk<Old, New, V> {
+  Walk { serial, is_open: false, copy_value: no_copy<V>, shows_assigned_keys: false, saved: Map() }
 }
 
 fn no_copy<V: Owned>(_value: V) -> Copied<V> { Copied { value: none } }

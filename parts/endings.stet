@@ -101,7 +101,7 @@ pub fn ChangingMap.abandon(edit self, limit: Size) -> Map<Old, V>? {
 fn ChangingMap.end(edit self) -> Entries<Old, New, V> {
   @stage = :ended
   @scheme = Scheme { new_key_for: none }
-  @walk = Walk.closed()
+  @walk.close()
   replace(edit @entries, Entries.new(Map()))
 }
 

@@ -1,4 +1,18 @@
 // Gives the entries in pages, as they stood when a walk began.
+//
+// A walk *owes* one record for each entry that was there when it began, until a page gives it. It
+// copies nothing to begin with, and knows what it owes from two places:
+//
+// - `@entries.roll` says which records. An old key is *on the roll* exactly while its record is
+//   owed. The roll only counts places in the entries' tables, so before a key leaves its place it's
+//   *pinned*: written down in the roll itself. Pinned or not, it's still on the roll. Entries holds
+//   the roll because only it knows when a key is about to move.
+// - `@walk` says what's in them. An owed record is read from the live entry, unless a call that
+//   changed the entry first *saved* its value or its assigned key there. `@walk` also knows whether
+//   a walk is open, and which.
+//
+// So moving an entry pins keys, writing one saves what it had, and a page takes keys off the roll
+// and forgets what was saved for them. The two are opened together and cleared together.
 
 part of rekey
 
@@ -34,7 +48,7 @@ pub fn ChangingMap.begin_walk<Old, New, V: Owned + Copy>(edit self) -> WalkId fa
   }
 
   claim @only_walked(old self)
-  claim if succeeds { result.serial == old @latest_walk.serial +% 1 }
+  claim if succeeds { result.serial == old @walk.serial +% 1 }
 
   // It owes a record for each entry as it stands, and no others.
   claim every old_key: Old {
@@ -45,12 +59,9 @@ pub fn ChangingMap.begin_walk<Old, New, V: Owned + Copy>(edit self) -> WalkId fa
   }
 
   if @walk.is_open { fail :already_open }
-  @walk = Walk.open(shows_assigned_keys: @stage is :changing)
+  @walk.open(shows_assigned_keys: @stage is :changing)
   @entries.begin_roll()
-
-  // Wrapping repeats an id only after 2^64 walks, and lets callers prove that this never panics.
-  @latest_walk = WalkId { serial: @latest_walk.serial +% 1 }
-  @latest_walk
+  WalkId { serial: @walk.serial }
 }
 
 // Returns at most `limit` more of this walk's records, and closes the walk if it has no more. It's
@@ -72,7 +83,7 @@ pub fn ChangingMap.next_page<Old, New, V: Owned + Copy>(
       and result.is_over != @is_walking()
   }
 
-  if not @walk.is_open or walk != @latest_walk { fail :not_open }
+  if not @walk.is_open_as(walk.serial) { fail :not_open }
   var records = List<Record<Old, New, V>>()
   for done in 0..min(limit, @entries.roll.size()) {
     invariant records.size == done and @is_open(walk) and @only_walked(old self)
@@ -93,7 +104,7 @@ pub fn ChangingMap.stop_walk(edit self, walk: WalkId) {
   claim @only_walked(old self)
   claim if (old self).is_open(walk) { not @is_walking() } else { identical(self, old self) }
 
-  if @walk.is_open and walk == @latest_walk { @stop_any_walk() }
+  if @walk.is_open_as(walk.serial) { @stop_any_walk() }
 }
 
 // Stops whichever walk is open, if any. This is for when whoever began it has gone.
@@ -101,7 +112,7 @@ pub fn ChangingMap.stop_any_walk(edit self) {
   require @stage is not :ended
   claim not @is_walking() and @only_walked(old self)
 
-  @walk = Walk.closed()
+  @walk.close()
   @entries.clear_roll()
 }
 
@@ -133,13 +144,11 @@ fn ChangingMap.next_record<Old, New, V: Owned + Copy>(edit self) -> Record<Old, 
 // The claims use these terms, and those in rekey.stet. They're never compiled.
 
 pub spec fn ChangingMap.is_open(self, walk: WalkId) -> Bool {
-  @is_walking() and @latest_walk == walk
+  @is_walking() and @walk.serial == walk.serial
 }
 
 // How many walks have begun after this one.
-pub spec fn ChangingMap.walks_since(self, walk: WalkId) -> u64 {
-  @latest_walk.serial -% walk.serial
-}
+pub spec fn ChangingMap.walks_since(self, walk: WalkId) -> u64 { @walk.serial -% walk.serial }
 
 pub spec fn ChangingMap.owes(self, record: Record<Old, New, V>) -> Bool {
   identical(@owed_value(record.old_key), some(record.value))
