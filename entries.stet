@@ -159,8 +159,8 @@ pub fn Entries.unconvert_one(edit self) {
   @add_unconverted(old_key, value)
 }
 
-// Puts the key of every entry on the roll. Each stays there until it's called, wherever its entry
-// moves and even if it's removed.
+// Puts the key of every entry on the roll. Each stays there until it's taken off, wherever its
+// entry moves and even if it's removed.
 pub fn Entries.begin_roll(edit self) {
   claim @roll.size() == @size()
   claim every old_key: Old { @is_on_roll(old_key) == (@get(old_key) is not none) }
@@ -175,7 +175,7 @@ pub fn Entries.is_on_roll(self, old_key: Old) -> Bool {
 }
 
 // Takes a key off the roll, and returns it.
-pub fn Entries.call_next(edit self) -> Old {
+pub fn Entries.take_from_roll(edit self) -> Old {
   proved require @roll.size() > 0
   claim @roll.size() == old @roll.size() - 1 and (old self).is_on_roll(result)
   claim every old_key: Old {

@@ -27,9 +27,9 @@ test "the last entry that's left in a collision gets the key" {
 
 // With so few keys, moves often name the same entry, and entries often collide.
 type Small = Int where 0 <= it <= 7
-type Move = put(Small, Small) | remove(Small) | unconvert | call
+type Move = put(Small, Small) | remove(Small) | unconvert | take_from_roll
 
-fn make_move(edit entries: Entries<Int, Int, Int>, edit uncalled: Set<Int>, move: Move) {
+fn make_move(edit entries: Entries<Int, Int, Int>, edit owed: Set<Int>, move: Move) {
   match move {
     :put(old_key, new_key) => if entries.get(old_key) is none {
       entries.add(old_key, new_key, 0)
@@ -38,28 +38,30 @@ fn make_move(edit entries: Entries<Int, Int, Int>, edit uncalled: Set<Int>, move
     }
     :remove(old_key) => _ = entries.remove(old_key)
     :unconvert => if entries.unconverted.size < entries.size() { entries.unconvert_one() }
-    :call => if entries.roll.size() > 0 { expect uncalled.swap_remove(entries.call_next()) }
+    :take_from_roll => if entries.roll.size() > 0 {
+      expect owed.swap_remove(entries.take_from_roll())
+    }
   }
 }
 
-test "a roll calls each key that it began with once, however the entries move" (
+test "a roll gives each key that it began with once, however the entries move" (
   before: List<Move>,
   during: List<Move>,
 ) {
   var entries = Entries<Int, Int, Int>.new(Map.of([0, 1, 2, 3, 4, 5], key => (key, 0)))
-  var uncalled = Set<Int>()
-  for move in before { make_move(edit entries, edit uncalled, move) }
+  var owed = Set<Int>()
+  for move in before { make_move(edit entries, edit owed, move) }
 
   entries.begin_roll()
   for key in 0..=7 {
-    if entries.get(key) is not none { uncalled.add(key) }
+    if entries.get(key) is not none { owed.add(key) }
   }
 
-  for move in during + List.filled(8, Move.call) {
-    make_move(edit entries, edit uncalled, move)
-    expect entries.roll.size() == uncalled.size
-    for key in 0..=7 { expect entries.is_on_roll(key) == uncalled.has(key) }
+  for move in during + List.filled(8, Move.take_from_roll) {
+    make_move(edit entries, edit owed, move)
+    expect entries.roll.size() == owed.size
+    for key in 0..=7 { expect entries.is_on_roll(key) == owed.has(key) }
   }
 
-  expect uncalled.is_empty()
+  expect owed.is_empty()
 }

@@ -1,4 +1,5 @@
-// Lists the old keys that a walk has yet to call, without copying them all first.
+// Lists the old keys whose records a walk still owes, without copying them all first.
+// parts/walks.stet says how this fits with the rest of a walk.
 //
 // The roll is a list of places in the tables of entries, and each stands for the key that was there
 // when it began. Adding to a table moves nothing. A removal does, so the keys that it's about to
@@ -10,7 +11,7 @@ pub type Table = unconverted | converted | set_aside
 
 pub data Place { table: Table, position: Size }
 
-// Each count is of the places at the start of that table which have yet to be called.
+// Each count is of the places at the start of that table which are still on the roll.
 pub type Roll<Old: Key + Copy + Owned> {
   unconverted: Size,
   converted: Size,
@@ -31,7 +32,7 @@ pub fn Roll.size(self) -> Int { @unconverted + @converted + @set_aside }
 
 pub fn Roll.is_pinned(self, old_key: Old) -> Bool { @pinned.new_key_of(old_key) is not none }
 
-// The place has yet to be called, and stands for the key that's there now.
+// The place is still on the roll, and stands for the key that's there now.
 pub fn Roll.relies_on(self, place: Place) -> Bool {
   place.position < @left_in(place.table) and @pinned.old_key_of(place) is none
 }
@@ -66,7 +67,7 @@ pub fn Roll.pop(edit self) -> (Place, Old?) {
     @is_pinned(old_key) == (result.1 != old_key and (old self).is_pinned(old_key))
   }
 
-  // Batches also work from the ends of the tables, so they often move what's been called already.
+  // Batches also work from the ends of the tables, so they often move what's left the roll.
   place = if @unconverted > 0 {
     @unconverted -= 1
     Place { table: :unconverted, position: @unconverted }

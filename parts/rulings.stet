@@ -211,10 +211,7 @@ NotReinstated is Shown {
 fn ChangingMap.assign(edit self, take old_key: Old, take new_key: New) {
   proved require @stage is :changing and @entries.get(old_key) is not none
 
-  if @walk.is_open and @entries.is_on_roll(old_key) {
-    @walk.save_assigned_key(old_key, @scheme.assigned_key(old_key))
-  }
-
+  @save_assigned_key_for_walk(old_key)
   @scheme.assign(old_key, @entries.get(old_key) else never, new_key)
   @entries.move_to(old_key, new_key)
 }

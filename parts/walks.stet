@@ -116,15 +116,26 @@ pub fn ChangingMap.stop_any_walk(edit self) {
   @entries.clear_roll()
 }
 
-// Call this before writing or removing an entry, in case a walk has yet to give it.
+// Call this before writing or removing an entry, in case a walk owes its record.
 fn ChangingMap.save_for_walk(edit self, old_key: Old) {
   claim @only_walked(old self) and identical(@entries, old @entries) and @has_same_walk(old self)
   claim if @entries.is_on_roll(old_key) { @walk.saved_value(old_key) is not none }
 
-  if not @walk.is_open { return }
-  if @entries.is_on_roll(old_key) and @entries.get(old_key) is some(value) {
+  if @is_owed(old_key) and @entries.get(old_key) is some(value) {
     @walk.save(old_key, value, @scheme.assigned_key(old_key))
   }
+}
+
+// Call this instead if only the entry's assigned key will change, since it copies no value.
+fn ChangingMap.save_assigned_key_for_walk(edit self, old_key: Old) {
+  if @is_owed(old_key) {
+    @walk.save_assigned_key(old_key, @scheme.assigned_key(old_key))
+  }
+}
+
+// The roll is empty unless a walk is open, but asking it takes lookups that most calls can skip.
+fn ChangingMap.is_owed(self, old_key: Old) -> Bool {
+  @walk.is_open and @entries.is_on_roll(old_key)
 }
 
 fn ChangingMap.next_record<Old, New, V: Owned + Copy>(edit self) -> Record<Old, New, V> {
@@ -135,7 +146,7 @@ fn ChangingMap.next_record<Old, New, V: Owned + Copy>(edit self) -> Record<Old, 
   claim (old self).owes(result) and @owed_value(result.old_key) is none
   claim every other: Old { other == result.old_key or @owes_the_same(old self, other) }
 
-  old_key = @entries.call_next()
+  old_key = @entries.take_from_roll()
   (saved, assigned_key) = @walk.release(old_key, @scheme.assigned_key(old_key))
   value = saved else copy (@entries.get(old_key) else never)
   Record { old_key, value, assigned_key }
