@@ -1,18 +1,9 @@
 import sim
 import tasks
-
-data Account { number: Int, balance: Int = 0 }
-
-type Accounts = ChangingMap<Text, Int, Account>
-
-fn number_of(_name: Str, account: Account) -> Int { account.number }
-
-fn accounts(numbers: [(Str, Int)]) -> Accounts {
-  ChangingMap.new(Map.of(numbers, ((name, number)) => (copy name, Account { number })), number_of)
-}
+import ./tests/accounts { Account, Accounts, Overdrawn, converted, unconverted }
 
 test "an entry converts when it's touched, and not when it's peeked at" {
-  var map = accounts([("ann", 1), ("bo", 2)])
+  var map = unconverted([("ann", 1, 0), ("bo", 2, 0)])
   expect map.peek("ann") == Account { number: 1 }
   expect map.get_by_new(1) fails :not_yet_known
 
@@ -23,7 +14,7 @@ test "an entry converts when it's touched, and not when it's peeked at" {
 }
 
 test "a batch converts as many entries as it's asked to" {
-  var map = accounts([("ann", 1), ("bo", 2), ("cy", 3)])
+  var map = unconverted([("ann", 1, 0), ("bo", 2, 0), ("cy", 3, 0)])
   map.convert(0)
   expect map.progress().unconverted == 3
   map.convert(2)
@@ -33,26 +24,17 @@ test "a batch converts as many entries as it's asked to" {
 }
 
 test "a miss is only definite once every entry is converted" {
-  var map = accounts([("ann", 1), ("bo", 2)])
+  var map = unconverted([("ann", 1, 0), ("bo", 2, 0)])
   map.convert(1)
   expect map.get_by_new(9) fails :not_yet_known
   expect map.old_key_of(9) fails :not_yet_known
   map.convert(1)
   expect map.get_by_new(9) is none and map.old_key_of(9) is none
-  expect accounts([]).get_by_new(9) is none
-}
-
-fn ann_and_bo_have_8() -> Accounts {
-  by_name = Map<Text, Account>.of_pairs([
-    ("ann", Account { number: 8, balance: 50 }),
-    ("bo", Account { number: 8, balance: 20 }),
-  ])
-
-  Accounts.new(by_name, number_of)
+  expect unconverted([]).get_by_new(9) is none
 }
 
 test "a removal by new key takes a hit, though an unconverted entry will land on that key" {
-  var map = ann_and_bo_have_8()
+  var map = unconverted([("ann", 8, 50), ("bo", 8, 20)])
   map.touch("ann")
   expect map.remove_by_new(8) == Account { number: 8, balance: 50 }
   expect map.get_by_new(8) fails :not_yet_known
@@ -62,15 +44,14 @@ test "a removal by new key takes a hit, though an unconverted entry will land on
 }
 
 test "entries that collide answer only to their old keys" {
-  var map = accounts([("ann", 1), ("anne", 1), ("bo", 2)])
-  map.convert(3)
+  var map = converted([("ann", 1, 0), ("anne", 1, 0), ("bo", 2, 0)])
   expect map.get_by_new(1) fails :collision
   expect map.get("ann") == Account { number: 1 } and map.get("anne") == Account { number: 1 }
   expect "{map.progress()}" == "1 of 3 converted, 2 set aside in 1 collision"
 }
 
 test "progress groups the thousands in all four numbers" {
-  var map = accounts([])
+  var map = unconverted([])
   for at in 0..5000 {
     map.put("user {at}", Account { number: if at < 4000 { at / 2 } else { at } })
   }
@@ -79,7 +60,7 @@ test "progress groups the thousands in all four numbers" {
 }
 
 test "a write through either key is seen through both" {
-  var map = accounts([("ann", 1), ("bo", 2)])
+  var map = unconverted([("ann", 1, 0), ("bo", 2, 0)])
   expect map.update("ann", (edit account) => account.balance += 5)
   expect map.get_by_new(1)?.balance == 5
 
@@ -94,8 +75,7 @@ test "a write through either key is seen through both" {
 }
 
 test "a write that changes an entry's new key moves it, into a collision or out of one" {
-  var map = accounts([("ann", 1), ("bo", 2)])
-  map.convert(2)
+  var map = converted([("ann", 1, 0), ("bo", 2, 0)])
   expect map.put("bo", Account { number: 1 }) == Account { number: 2 }
   expect map.get_by_new(2) is none
   expect map.update_by_new(1, (edit account) => account.balance = 9) fails :collision
@@ -105,11 +85,8 @@ test "a write that changes an entry's new key moves it, into a collision or out 
   expect map.old_key_of(1) == "bo" and map.old_key_of(3) == "ann"
 }
 
-data Overdrawn {}
-
 test "an update that fails partway still leaves the entry under the right key" {
-  var map = accounts([("ann", 1)])
-  map.convert(1)
+  var map = converted([("ann", 1, 0)])
   expect map.update_by_new(1, (edit account) => {
     account.number = 2
     fail Overdrawn {}
@@ -126,12 +103,8 @@ fn pay(edit payers: Accounts, payees: Accounts) {
   })
 }
 
-fn ann_with_50() -> Accounts {
-  Accounts.new(Map.of_pairs([("ann", Account { number: 7, balance: 50 })]), number_of)
-}
-
 test "a payment that's tried again after a refusal is taken once" {
-  var payers = ann_with_50(), payees = accounts([("bo", 8)])
+  var payers = unconverted([("ann", 7, 50)]), payees = unconverted([("bo", 8, 0)])
   payers.convert(each(0, 1))
   pay(edit payers, payees) catch failure {
     if failure is NoAnswer(_) {
@@ -145,7 +118,7 @@ test "a payment that's tried again after a refusal is taken once" {
 }
 
 test "a closure's own NoAnswer isn't a refusal, and what it wrote stays" {
-  var payers = ann_with_50(), payees = accounts([("bo", 8)])
+  var payers = unconverted([("ann", 7, 50)]), payees = unconverted([("bo", 8, 0)])
   expect pay(edit payers, payees) fails NoAnswer.not_yet_known
   expect payers.peek("ann")?.balance == 50
 
@@ -155,7 +128,7 @@ test "a closure's own NoAnswer isn't a refusal, and what it wrote stays" {
 }
 
 test "a collision that a closure meets elsewhere isn't taken for one here" {
-  var payers = ann_with_50(), payees = accounts([("bo", 8), ("bob", 8)])
+  var payers = unconverted([("ann", 7, 50)]), payees = unconverted([("bo", 8, 0), ("bob", 8, 0)])
   payers.convert(1)
   payees.convert(2)
   expect pay(edit payers, payees) fails ClosureFailure.no_answer(:collision)
@@ -173,8 +146,8 @@ fn transfer(edit payers: Accounts, edit payees: Accounts, referees: Accounts) {
 }
 
 test "when one update by new key is inside another, the failure says which of them ran" {
-  var payers = ann_with_50(), payees = accounts([("bo", 8)])
-  referees = accounts([("cy", 9)])
+  var payers = unconverted([("ann", 7, 50)]), payees = unconverted([("bo", 8, 0)])
+  referees = unconverted([("cy", 9, 0)])
   expect transfer(edit payers, edit payees, referees) fails NoAnswer.not_yet_known
   expect payers.peek("ann")?.balance == 50 and payees.peek("bo")?.balance == 0
 
@@ -205,9 +178,7 @@ test "values needn't be copyable" {
 }
 
 fn three_who_collide() -> Accounts {
-  var map = accounts([("ann", 1), ("anne", 1), ("annie", 1), ("bo", 2)])
-  map.convert(4)
-  map
+  converted([("ann", 1, 0), ("anne", 1, 0), ("annie", 1, 0), ("bo", 2, 0)])
 }
 
 test "collisions are listed a few at a time" {
@@ -221,7 +192,7 @@ test "collisions are listed a few at a time" {
 }
 
 test "no more collisions are listed than were asked for" {
-  var map = accounts([])
+  var map = unconverted([])
   for at in 0..10 { map.put("user {at}", Account { number: at / 2 }) }
 
   limit = each(0..=6)
@@ -231,8 +202,7 @@ test "no more collisions are listed than were asked for" {
 }
 
 test "a listing can be limited, and a ruling can't go by part of one" {
-  var map = accounts([("ann", 8), ("bo", 8), ("cy", 8)])
-  map.convert(3)
+  var map = converted([("ann", 8, 0), ("bo", 8, 0), ("cy", 8, 0)])
   (max_entries, expected) = each((0, 0), (2, 2), (10, 3))
   found = map.collisions(1, max_entries)[0]
   expect found.new_key == 8 and found.size == 3 and map.collision_size(8) == 3
@@ -254,27 +224,16 @@ test "a ruling for one entry hands back its rivals" {
   expect map.keep_only("nobody", []) fails :not_in_collision
 }
 
-fn bo_and_cy_collide(other: Str, account: Account) -> Accounts {
-  by_name = Map<Text, Account>.of_pairs([
-    ("bo", Account { number: 8, balance: 20 }),
-    ("cy", Account { number: 8, balance: 30 }),
-    (other, account),
-  ])
-
-  var map = Accounts.new(by_name, number_of)
-  for name in ["bo", "cy"] { map.touch(name) }
-  map
-}
-
 test "a ruling doesn't remove an entry that joined the collision after it was listed" {
-  di = Account { number: 8, balance: 900 }
-  var map = bo_and_cy_collide("di", di)
+  var map = unconverted([("bo", 8, 20), ("cy", 8, 30), ("di", 8, 900)])
+  for name in ["bo", "cy"] { map.touch(name) }
   expect map.colliding_on(8).sorted() == ["bo", "cy"]
   map.convert(1)
 
   expect map.keep_only("bo", ["bo", "cy"]) fails :wrong_names
   expect map.colliding_on(8).sorted() == ["bo", "cy", "di"]
   cy = Account { number: 8, balance: 30 }
+  di = Account { number: 8, balance: 900 }
   expect map.peek("bo")?.balance == 20 and map.peek("cy") == cy and map.peek("di") == di
 
   losers = map.keep_only("bo", ["di", "bo", "cy", "di"])
@@ -283,9 +242,7 @@ test "a ruling doesn't remove an entry that joined the collision after it was li
 }
 
 test "a ruling doesn't follow its winner into another collision" {
-  ed = Account { number: 9, balance: 900 }
-  var map = bo_and_cy_collide("ed", ed)
-  map.convert(1)
+  var map = converted([("bo", 8, 20), ("cy", 8, 30), ("ed", 9, 900)])
   expect map.colliding_on(8).sorted() == ["bo", "cy"]
   expect map.update("bo", (edit account) => account.number = 9)
 
@@ -293,13 +250,11 @@ test "a ruling doesn't follow its winner into another collision" {
   expect map.keep_only("bo", ["bo", "cy", "ed"]) fails :wrong_names
   expect map.keep_only("bo", ["ed"]) fails :wrong_names
   expect map.keep_only("cy", ["bo", "cy"]) fails :not_in_collision
-  expect map.keep_only("bo", ["bo", "ed"]) == [("ed", ed)]
+  expect map.keep_only("bo", ["bo", "ed"]) == [("ed", Account { number: 9, balance: 900 })]
 }
 
 test "a ruling goes by names, even if another entry has taken one since the listing" {
-  var map = accounts([])
-  map.put("bo", Account { number: 8, balance: 20 })
-  map.put("cy", Account { number: 8, balance: 30 })
+  var map = converted([("bo", 8, 20), ("cy", 8, 30)])
   seen = map.colliding_on(8)
   expect seen.sorted() == ["bo", "cy"]
   map.remove("cy")
@@ -333,8 +288,7 @@ test "an assigned key outlasts a write that leaves the number alone, but not a r
 }
 
 fn bo_assigned_9() -> Accounts {
-  var map = accounts([("ann", 8), ("bo", 8)])
-  map.convert(2)
+  var map = converted([("ann", 8, 0), ("bo", 8, 0)])
   map.assign_key("bo", 9)
   map
 }
@@ -372,7 +326,7 @@ test "an update that fails after changing the number ends the assignment too" {
 }
 
 test "a second assignment goes by the entry's number, and not by the key that it collided on" {
-  var map = accounts([("ann", 8), ("bo", 8), ("di", 9)])
+  var map = unconverted([("ann", 8, 0), ("bo", 8, 0), ("di", 9, 0)])
   for name in ["ann", "bo"] { map.touch(name) }
   map.assign_key("bo", 9)
   map.touch("di")
@@ -401,13 +355,13 @@ test "an assignment outlasts a ruling for its entry, and an update that ends on 
 }
 
 test "reinstating needs no collision, and converts that entry alone" {
-  var map = accounts([("ann", 8), ("bo", 8)])
+  var map = unconverted([("ann", 8, 0), ("bo", 8, 0)])
   map.reinstate("bo", 9)
   expect map.old_key_of(9) == "bo" and map.new_key_of("ann") is none
 }
 
 test "an entry that's read before it's reinstated is under the function's key meanwhile" {
-  var map = ann_and_bo_have_8()
+  var map = unconverted([("ann", 8, 50), ("bo", 8, 20)])
   bo = Account { number: 8, balance: 20 }
   expect map.get("bo") == bo
   expect map.old_key_of(8) == "bo" and map.get_by_new(8) == bo
@@ -442,7 +396,7 @@ test "reinstating is refused once the change is abandoned, or else if there's no
 }
 
 test "completion is refused until every entry is converted and every collision is resolved" {
-  var map = accounts([("ann", 1), ("anne", 1), ("bo", 2)])
+  var map = unconverted([("ann", 1, 0), ("anne", 1, 0), ("bo", 2, 0)])
   expect map.finish() fails :unconverted(3)
   map.convert(3)
   expect map.finish() fails :collisions(1)
@@ -454,7 +408,14 @@ test "completion is refused until every entry is converted and every collision i
 }
 
 test "a refusal to complete counts the collisions, and reports them before what's unconverted" {
-  var map = accounts([("ann", 1), ("anne", 1), ("annie", 1), ("bo", 2), ("bob", 2), ("cy", 3)])
+  var map = unconverted([
+    ("ann", 1, 0),
+    ("anne", 1, 0),
+    ("annie", 1, 0),
+    ("bo", 2, 0),
+    ("bob", 2, 0),
+    ("cy", 3, 0),
+  ])
   map.touch("ann")
   expect map.finish() fails :unconverted(5)
 
@@ -528,7 +489,7 @@ test "a change that has ended panics, and doesn't report a miss or accept a writ
   is_abandoned = each(false, true)
   method = each(Method.all)
   expect tasks.isolated(() => {
-    var map = accounts([("ann", 1)])
+    var map = unconverted([("ann", 1, 0)])
     map.convert(1)
     if is_abandoned { _ = map.abandon(1) } else { _ = map.finish() }
     call(edit map, method)
@@ -536,7 +497,7 @@ test "a change that has ended panics, and doesn't report a miss or accept a writ
 }
 
 test "abandoning gives back every entry, with what was written to it" {
-  var map = accounts([("ann", 1), ("anne", 1), ("bo", 2), ("cy", 3)])
+  var map = unconverted([("ann", 1, 0), ("anne", 1, 0), ("bo", 2, 0), ("cy", 3, 0)])
   for name in ["ann", "anne", "bo"] { map.touch(name) }
   expect map.update_by_new(2, (edit account) => account.balance = 5)
 
@@ -575,7 +536,7 @@ test "while entries move back, progress counts the collisions that they've yet t
 }
 
 test "abandoning before anything has converted returns the Map at once" {
-  var map = accounts([("ann", 1)])
+  var map = unconverted([("ann", 1, 0)])
   expect map.abandon(0)?.size == 1 and map.stage is :ended
 }
 

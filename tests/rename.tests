@@ -1,25 +1,7 @@
 // Renames entries while a change runs.
 
 import rekey { ChangingMap }
-
-data Account { number: Int, balance: Int = 0 }
-
-type Accounts = ChangingMap<Text, Int, Account>
-
-fn number_of(_name: Str, account: Account) -> Int { account.number }
-
-// Each row has a name, a number and a balance.
-fn by_name(rows: [(Str, Int, Int)]) -> Map<Text, Account> {
-  Map.of(rows, ((name, number, balance)) => (copy name, Account { number, balance }))
-}
-
-fn unconverted(rows: [(Str, Int, Int)]) -> Accounts { Accounts.new(by_name(rows), number_of) }
-
-fn converted(rows: [(Str, Int, Int)]) -> Accounts {
-  var map = unconverted(rows)
-  map.convert(rows.size)
-  map
-}
+import ./accounts { Account, Accounts, by_name, converted, unconverted }
 
 test "a renamed entry answers to its second name and its number, and not to its first name" {
   var map = converted([("ann", 7, 50), ("bo", 8, 20)])

@@ -1,26 +1,10 @@
 // Walks a change in pages, and starts it again from the records.
 
-import rekey { ChangingMap, Record, WalkId }
+import rekey { Record, WalkId }
+import ./accounts { Account, Accounts, Overdrawn, converted, number_of, unconverted }
 import ./numbers { begin }
 
-data Account { number: Int, balance: Int = 0 }
-
-type Accounts = ChangingMap<Text, Int, Account>
 type Records = List<Record<Text, Int, Account>>
-
-fn number_of(_name: Str, account: Account) -> Int { account.number }
-
-// Each row has a name, a number and a balance.
-fn unconverted(rows: [(Str, Int, Int)]) -> Accounts {
-  by_name = Map.of(rows, ((name, number, balance)) => (copy name, Account { number, balance }))
-  Accounts.new(by_name, number_of)
-}
-
-fn converted(rows: [(Str, Int, Int)]) -> Accounts {
-  var map = unconverted(rows)
-  map.convert(rows.size)
-  map
-}
 
 // Takes a walk to its end, in pages of 1.
 fn rest_of_walk(edit map: Accounts, walk: WalkId) -> Records {
@@ -90,8 +74,6 @@ test "transfers between pages don't change a walk's total" {
   expect map.peek("user 1")?.balance == 10 + transfers
   expect map.peek("user 100")?.balance == 10 - transfers
 }
-
-data Overdrawn {}
 
 test "no later write, addition, removal or ruling shows in a walk" {
   var map = converted([("ann", 7, 50), ("bo", 8, 20), ("cy", 8, 30)])
