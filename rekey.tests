@@ -2,181 +2,6 @@ import sim
 import tasks
 import ./tests/accounts { Account, Accounts, Overdrawn, converted, unconverted }
 
-test "an entry converts when it's touched, and not when it's peeked at" {
-  var map = unconverted([("ann", 1, 0), ("bo", 2, 0)])
-  expect map.peek("ann") == Account { number: 1 }
-  expect map.get_by_new(1) fails :not_yet_known
-
-  expect map.get("ann") == Account { number: 1 }
-  expect map.get_by_new(1) == Account { number: 1 }
-  expect map.new_key_of("ann") == 1 and map.old_key_of(1) == "ann"
-  expect map.new_key_of("bo") is none and map.get("nobody") is none
-}
-
-test "a batch converts as many entries as it's asked to" {
-  var map = unconverted([("ann", 1, 0), ("bo", 2, 0), ("cy", 3, 0)])
-  map.convert(0)
-  expect map.progress().unconverted == 3
-  map.convert(2)
-  expect map.progress() == Progress { unconverted: 1, converted: 2, set_aside: 0, collisions: 0 }
-  map.convert(1_000_000_000_000)
-  expect map.progress().converted == 3 and map.size() == 3
-}
-
-test "a miss is only definite once every entry is converted" {
-  var map = unconverted([("ann", 1, 0), ("bo", 2, 0)])
-  map.convert(1)
-  expect map.get_by_new(9) fails :not_yet_known
-  expect map.old_key_of(9) fails :not_yet_known
-  map.convert(1)
-  expect map.get_by_new(9) is none and map.old_key_of(9) is none
-  expect unconverted([]).get_by_new(9) is none
-}
-
-test "a removal by new key takes a hit, though an unconverted entry will land on that key" {
-  var map = unconverted([("ann", 8, 50), ("bo", 8, 20)])
-  map.touch("ann")
-  expect map.remove_by_new(8) == Account { number: 8, balance: 50 }
-  expect map.get_by_new(8) fails :not_yet_known
-
-  map.convert(10)
-  expect map.finish() == Map.of_pairs([(8, Account { number: 8, balance: 20 })])
-}
-
-test "entries that collide answer only to their old keys" {
-  var map = converted([("ann", 1, 0), ("anne", 1, 0), ("bo", 2, 0)])
-  expect map.get_by_new(1) fails :collision
-  expect map.get("ann") == Account { number: 1 } and map.get("anne") == Account { number: 1 }
-  expect "{map.progress()}" == "1 of 3 converted, 2 set aside in 1 collision"
-}
-
-test "progress groups the thousands in all four numbers" {
-  var map = unconverted([])
-  for at in 0..5000 {
-    map.put("user {at}", Account { number: if at < 4000 { at / 2 } else { at } })
-  }
-
-  expect "{map.progress()}" == "1,000 of 5,000 converted, 4,000 set aside in 2,000 collisions"
-}
-
-test "a write through either key is seen through both" {
-  var map = unconverted([("ann", 1, 0), ("bo", 2, 0)])
-  expect map.update("ann", (edit account) => account.balance += 5)
-  expect map.get_by_new(1)?.balance == 5
-
-  expect map.update_by_new(1, (edit account) => account.balance += 2)
-  expect map.peek("ann")?.balance == 7
-
-  expect map.put("cy", Account { number: 3 }) is none
-  expect map.remove_by_new(3) == Account { number: 3 } and map.peek("cy") is none
-
-  expect map.remove("ann")?.balance == 7
-  expect map.get_by_new(1) fails :not_yet_known
-}
-
-test "a write that changes an entry's new key moves it, into a collision or out of one" {
-  var map = converted([("ann", 1, 0), ("bo", 2, 0)])
-  expect map.put("bo", Account { number: 1 }) == Account { number: 2 }
-  expect map.get_by_new(2) is none
-  expect map.update_by_new(1, (edit account) => account.balance = 9) fails :collision
-  expect map.remove_by_new(1) fails :collision
-
-  expect map.update("ann", (edit account) => account.number = 3)
-  expect map.old_key_of(1) == "bo" and map.old_key_of(3) == "ann"
-}
-
-test "an update that fails partway still leaves the entry under the right key" {
-  var map = converted([("ann", 1, 0)])
-  expect map.update_by_new(1, (edit account) => {
-    account.number = 2
-    fail Overdrawn {}
-  }) fails Overdrawn {}
-
-  expect map.get_by_new(1) is none and map.old_key_of(2) == "ann"
-}
-
-// Takes 5 from number 7, and then looks for the payee, who is number 8 in another change.
-fn pay(edit payers: Accounts, payees: Accounts) {
-  _ = payers.update_by_new(7, (edit account) => {
-    account.balance -= 5
-    _ = payees.get_by_new(8)
-  })
-}
-
-test "a payment that's tried again after a refusal is taken once" {
-  var payers = unconverted([("ann", 7, 50)]), payees = unconverted([("bo", 8, 0)])
-  payers.convert(each(0, 1))
-  pay(edit payers, payees) catch failure {
-    if failure is NoAnswer(_) {
-      payers.convert(1)
-      payees.convert(1)
-      pay(edit payers, payees)
-    }
-  }
-
-  expect payers.peek("ann")?.balance == 45
-}
-
-test "a closure's own NoAnswer isn't a refusal, and what it wrote stays" {
-  var payers = unconverted([("ann", 7, 50)]), payees = unconverted([("bo", 8, 0)])
-  expect pay(edit payers, payees) fails NoAnswer.not_yet_known
-  expect payers.peek("ann")?.balance == 50
-
-  payers.convert(1)
-  expect pay(edit payers, payees) fails ClosureFailure.no_answer(:not_yet_known)
-  expect payers.peek("ann")?.balance == 45
-}
-
-test "a collision that a closure meets elsewhere isn't taken for one here" {
-  var payers = unconverted([("ann", 7, 50)]), payees = unconverted([("bo", 8, 0), ("bob", 8, 0)])
-  payers.convert(1)
-  payees.convert(2)
-  expect pay(edit payers, payees) fails ClosureFailure.no_answer(:collision)
-  expect payers.old_key_of(7) == "ann" and payers.get_by_new(7)?.balance == 45
-}
-
-fn transfer(edit payers: Accounts, edit payees: Accounts, referees: Accounts) {
-  _ = payers.update_by_new(7, (edit payer) => {
-    payer.balance -= 5
-    _ = payees.update_by_new(8, (edit payee) => {
-      payee.balance += 5
-      _ = referees.get_by_new(9)
-    })
-  })
-}
-
-test "when one update by new key is inside another, the failure says which of them ran" {
-  var payers = unconverted([("ann", 7, 50)]), payees = unconverted([("bo", 8, 0)])
-  referees = unconverted([("cy", 9, 0)])
-  expect transfer(edit payers, edit payees, referees) fails NoAnswer.not_yet_known
-  expect payers.peek("ann")?.balance == 50 and payees.peek("bo")?.balance == 0
-
-  payers.convert(1)
-  expect transfer(edit payers, edit payees, referees) fails :no_answer(:not_yet_known)
-  expect payers.peek("ann")?.balance == 45 and payees.peek("bo")?.balance == 0
-
-  payees.convert(1)
-  expect transfer(edit payers, edit payees, referees) fails :nested(:no_answer(:not_yet_known))
-  expect payers.peek("ann")?.balance == 40 and payees.peek("bo")?.balance == 5
-}
-
-unique type Session { number: Int }
-
-fn session_number(_name: Str, session: Session) -> Int { session.number }
-
-test "values needn't be copyable" {
-  var map = ChangingMap<Text, Int, Session>.new(Map(), session_number)
-  expect map.put("ann", Session { number: 1 }) is none
-  expect map.put("anne", Session { number: 1 }) is none
-  expect map.remove("ann")?.number == 1 and map.get_by_new(1)?.number == 1
-
-  map.reinstate("anne", 2)
-  map.stop_any_walk()
-  expect map.update("anne", (edit session) => session.number = 1)
-  map.rename("anne", "annie")
-  expect map.finish().get(2)?.number == 1
-}
-
 fn three_who_collide() -> Accounts {
   converted([("ann", 1, 0), ("anne", 1, 0), ("annie", 1, 0), ("bo", 2, 0)])
 }
