@@ -25,3 +25,7 @@ pub fn converted(rows: [Row]) -> Accounts {
   map.convert(rows.size)
   map
 }
+
+pub fn three_who_collide() -> Accounts {
+  converted([("ann", 1, 0), ("anne", 1, 0), ("annie", 1, 0), ("bo", 2, 0)])
+}
