@@ -2,7 +2,7 @@
 
 import sim
 import tasks
-import ./tests/accounts { Account, Accounts, converted }
+import ./tests/account_helpers { Account, Accounts, converted }
 
 type Method =
   | size

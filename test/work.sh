@@ -9,7 +9,7 @@ set -eu
 check() {
   lines=$(cat)
   calls=$(printf '%s\n' "$lines" | grep -c '^  ')
-  printed=$(printf '%s\n' "$lines" | stet eval tests/numbers.tests --cost 2>&1) || true
+  printed=$(printf '%s\n' "$lines" | stet eval tests/number_helpers.tests --cost 2>&1) || true
   printf '%s\n' "$printed" | awk -v limit="$1" -v calls="$calls" '
     $1 != "cost:" { line = $0; print; next }
     line !~ /^  / { setup = $2; next }

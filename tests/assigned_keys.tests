@@ -1,6 +1,6 @@
 // Checks how long a key lasts once it's been assigned or reinstated.
 
-import ./accounts { Account, Accounts, Overdrawn, converted, three_who_collide, unconverted }
+import ./account_helpers { Account, Accounts, Overdrawn, converted, three_who_collide, unconverted }
 
 test "an assigned key outlasts a write that leaves the number alone, but not a removal" {
   var map = three_who_collide()

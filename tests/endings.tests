@@ -1,7 +1,7 @@
 // Completes and abandons a change.
 
 import rekey { Progress }
-import ./accounts { Account, three_who_collide, unconverted }
+import ./account_helpers { Account, three_who_collide, unconverted }
 
 test "completion is refused until every entry is converted and every collision is resolved" {
   var map = unconverted([("ann", 1, 0), ("anne", 1, 0), ("bo", 2, 0)])

@@ -1,7 +1,7 @@
 // Several backup jobs take turns on one change, in any order, while its entries are written.
 
 import rekey { WalkId }
-import ./numbers { Numbers, plain_map, value_as_key }
+import ./number_helpers { Numbers, plain_map, value_as_key }
 
 const size = 4
 

@@ -1,7 +1,7 @@
 // Converts entries, and looks them up by either key.
 
 import rekey { Progress }
-import ./accounts { Account, converted, unconverted }
+import ./account_helpers { Account, converted, unconverted }
 
 test "an entry converts when it's touched, and not when it's peeked at" {
   var map = unconverted([("ann", 1, 0), ("bo", 2, 0)])

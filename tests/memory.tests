@@ -5,7 +5,7 @@ import rekey { ChangingMap, WalkId }
 import runtime
 import sim
 import tasks
-import ./numbers { Numbers, begin, one_collision, plain_map, value_as_key }
+import ./number_helpers { Numbers, begin, one_collision, plain_map, value_as_key }
 
 const size = 5000
 

@@ -1,7 +1,7 @@
 // Makes payments whose closures use another change, so that a refusal could come from either.
 
 import rekey { ClosureFailure, NoAnswer }
-import ./accounts { Accounts, unconverted }
+import ./account_helpers { Accounts, unconverted }
 
 // Takes 5 from number 7, and then looks for the payee, who is number 8 in another change.
 fn pay(edit payers: Accounts, payees: Accounts) {

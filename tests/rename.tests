@@ -1,7 +1,7 @@
 // Renames entries while a change runs.
 
 import rekey { ChangingMap }
-import ./accounts { Account, Accounts, by_name, converted, unconverted }
+import ./account_helpers { Account, Accounts, by_name, converted, unconverted }
 
 test "a renamed entry answers to its second name and its number, and not to its first name" {
   var map = converted([("ann", 7, 50), ("bo", 8, 20)])

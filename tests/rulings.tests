@@ -1,6 +1,6 @@
 // Lists collisions, and rules on them.
 
-import ./accounts { Account, converted, three_who_collide, unconverted }
+import ./account_helpers { Account, converted, three_who_collide, unconverted }
 
 test "collisions are listed a few at a time" {
   var map = three_who_collide()

@@ -1,8 +1,8 @@
 // Walks a change in pages, and starts it again from the records.
 
 import rekey { Record, WalkId }
-import ./accounts { Account, Accounts, Overdrawn, converted, number_of, unconverted }
-import ./numbers { begin }
+import ./account_helpers { Account, Accounts, Overdrawn, converted, number_of, unconverted }
+import ./number_helpers { begin }
 
 type Records = List<Record<Text, Int, Account>>
 

@@ -1,7 +1,7 @@
 // Writes to entries through either key.
 
 import rekey { ChangingMap }
-import ./accounts { Account, Overdrawn, converted, unconverted }
+import ./account_helpers { Account, Overdrawn, converted, unconverted }
 
 test "a write through either key is seen through both" {
   var map = unconverted([("ann", 1, 0), ("bo", 2, 0)])

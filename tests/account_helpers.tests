@@ -1,4 +1,4 @@
-// Small maps of accounts, for the tests that name each entry.
+// Builds small maps of accounts, for the tests that name each entry.
 
 import rekey { ChangingMap }
 

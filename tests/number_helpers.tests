@@ -1,5 +1,5 @@
-// Large maps for memory.tests and test/work.sh. An Int owns no memory, so with these keys and
-// values, only the tables cost anything.
+// Builds maps of Ints, of any size, for other tests and for test/work.sh. An Int owns no memory, so
+// with these keys and values, only the tables cost anything.
 
 import rekey { ChangingMap }
 
