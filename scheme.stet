@@ -36,9 +36,9 @@ pub fn Scheme.rename(edit self, from: Old, to: Old) {
   if @assigned.swap_remove(from) is some(assignment) { @assigned[to] = assignment }
 }
 
-// Returns the key for an entry that now has this value. If the function no longer gives what it did
-// at the ruling, that ends the entry's assignment.
-pub fn Scheme.rekey(edit self, old_key: Old, value: V) -> New {
+// Asks the function about an entry again, and ends its assignment if the answer isn't what it was
+// at the ruling. Returns the key that the entry should now have.
+pub fn Scheme.refresh_key(edit self, old_key: Old, value: V) -> New {
   own_key = @own_key(old_key, value)
   assignment = @assigned.get(old_key) else return own_key
   if assignment.own_key == own_key { return assignment.new_key }

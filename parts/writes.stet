@@ -1,4 +1,13 @@
 // Adds, changes, renames and removes entries.
+//
+// A write to an entry has three steps, which come after any refusal:
+//
+// 1. `save_for_walk`, since an open walk has to give the entry as it was.
+// 2. The change to its value or its old key. That may leave it under a stale new key.
+// 3. `refile`, which asks the function again and moves the entry, even if step 2 failed partway.
+//
+// A removal leaves nothing to refile, and an entry that's added goes straight to its key. If a call
+// skips a step that it needs, `stet prove` refuses one of the claims on ChangingMap.
 
 part of rekey
 
@@ -211,6 +220,10 @@ pub fn ChangingMap.remove_by_new(edit self, new_key: New) -> ignorable V? fails 
 }
 
 // Moves an entry to the new key that its value calls for, unless the change has been abandoned.
+// That's also how `touch` converts one.
+//
+// This can't be a method. ChangingMap's claims have to hold whenever it's passed whole, even to a
+// private method, and this runs just when the one about stale keys may not. So it takes the fields.
 fn refile<Old: Key + Copy + Owned, New: Key + Copy + Owned, V: Owned>(
   edit entries: Entries<Old, New, V>,
   edit scheme: Scheme<Old, New, V>,
@@ -227,7 +240,7 @@ fn refile<Old: Key + Copy + Owned, New: Key + Copy + Owned, V: Owned>(
   }
 
   if stage is :abandoning { return }
-  new_key = scheme.rekey(old_key, entries.get(old_key) else never)
+  new_key = scheme.refresh_key(old_key, entries.get(old_key) else never)
   entries.move_to(old_key, new_key)
 }
 
