@@ -22,8 +22,8 @@ fn own_number(_name: Str, account: Account) -> Int { account.number }
 fn shared_by_two(_name: Str, account: Account) -> Int { account.number / 2 }
 fn same_number(_name: Str, _account: Account) -> Int { 0 }
 
-// Repeats a call until it returns false.
-fn time<E>(label: Str, call: fn() -> Bool fails E) fails E {
+// Repeats a call until it returns false, and times them all.
+fn time_repeated<E>(label: Str, call: fn() -> Bool fails E) fails E {
   var calls = 0, total = 0s, longest = 0s, goes_on = true
   while goes_on {
     start = Clock.monotonic()
@@ -39,6 +39,7 @@ fn time<E>(label: Str, call: fn() -> Bool fails E) fails E {
   )
 }
 
+// Times one call, and returns its result.
 fn time_once<R: Owned, E>(label: Str, call: fn() -> R fails E) -> R fails E {
   start = Clock.monotonic()
   returned = call()
@@ -50,20 +51,46 @@ fn name_of(number: Int) -> Text { "user-{number}@example.com" }
 
 fn begin(size: Size, take new_key_for: fn(Text, Account) -> Int) -> Accounts {
   var by_name = Map<Text, Account>()
-  time("fill a plain Map", () => {
+  time_repeated("fill a plain Map", () => {
     number = by_name.size
     by_name[name_of(number)] = Account { number }
     by_name.size < size
   })
 
-  start = Clock.monotonic()
-  accounts = Accounts.new(by_name, new_key_for)
-  Console.print("{"begin".pad_end(28)} {Clock.monotonic() - start}")
+  // The closure would otherwise copy the Map.
+  time_once("begin", () => Accounts.new(replace(edit by_name, Map()), new_key_for))
+}
+
+// The key that an account has in `begin_midway`'s change, once it's converted.
+fn midway_key(number: Int) -> Int {
+  if number % 10 == 0 { -1 - number } else { number }
+}
+
+// Half of the entries are converted, and every tenth has an assigned key.
+fn begin_midway(size: Size) -> Accounts {
+  var accounts = begin(size, own_number)
+  accounts.convert(size / 2)
+  for number in 0..size by 10 { accounts.reinstate(name_of(number), midway_key(number)) }
   accounts
 }
 
+// Completes a change that came from `begin_midway`. Each account has to be under its key, with the
+// name for its number plus `name_offset`.
+fn finish_with_midway_keys(take accounts: Accounts, size: Size, name_offset: Int) {
+  for number in 0..size {
+    key = midway_key(number)
+    if accounts.old_key_of(key) != name_of(name_offset + number) { panic("a name lost its key") }
+  }
+
+  by_number = accounts.finish()
+  if by_number.size != size { panic("an entry was lost or doubled") }
+  for number in 0..size {
+    if by_number.get(midway_key(number))?.number != number { panic("an account lost its key") }
+  }
+}
+
 fn convert_all(edit accounts: Accounts) {
-  time("convert {batch}", () => {
+  time_repeated("convert {batch}", () => {
     accounts.convert(batch)
     accounts.progress().unconverted > 0
   })
@@ -71,24 +98,19 @@ fn convert_all(edit accounts: Accounts) {
 
 fn use_and_finish(size: Size) {
   var accounts = begin(size, own_number), rng = random.new(1), left = size
-  time("update by old key", () => {
+  time_repeated("update by old key", () => {
     left -= 1
     accounts.update(name_of(rng.below(size)), (edit account) => account.balance += 1) and left > 0
   })
 
   convert_all(edit accounts)
   left = size
-  time("update by new key", () => {
+  time_repeated("update by new key", () => {
     left -= 1
     accounts.update_by_new(rng.below(size), (edit account) => account.balance += 1) and left > 0
   })
 
-  var by_number = Map<Int, Account>()
-  time("finish", () => {
-    by_number = accounts.finish()
-    false
-  })
-
+  by_number = time_once("finish", () => accounts.finish())
   if by_number.size != size or by_number.values().sum(account => account.balance) != 2 * size {
     panic("an entry or a write was lost")
   }
@@ -98,7 +120,7 @@ fn use_and_finish(size: Size) {
 fn rule_and_finish(size: Size) {
   var accounts = begin(size, shared_by_two), handed_back = 0
   convert_all(edit accounts)
-  time("list a collision and rule", () => {
+  time_repeated("list a collision and rule", () => {
     [collision] = accounts.collisions(1) else return false
     if collision.new_key % 2 == 0 {
       handed_back += accounts.keep_only(collision.old_keys[0], collision.old_keys).size
@@ -118,7 +140,7 @@ fn rule_and_finish(size: Size) {
 fn assign_all_and_finish(size: Size) {
   var accounts = begin(size, same_number), rulings = 0
   convert_all(edit accounts)
-  time("list one entry and assign", () => {
+  time_repeated("list one entry and assign", () => {
     [collision] = accounts.collisions(1, max_entries: 1) else return false
     rulings += 1
     accounts.assign_key(collision.old_keys[0], rulings)
@@ -155,15 +177,12 @@ fn copy_midway(size: Size) {
 
 // Between pages, a batch converts and money moves between accounts. The records start a new change.
 fn walk_and_start_again(size: Size) {
-  var accounts = begin(size, own_number), rng = random.new(1)
-  accounts.convert(size / 2)
-  for number in 0..size by 10 { accounts.reinstate(name_of(number), -1 - number) }
-
+  var accounts = begin_midway(size), rng = random.new(1)
   walk = time_once("begin a walk", () => accounts.begin_walk())
 
   var records = List<Record<Text, Int, Account>>()
   records.reserve(size)
-  time("page, batch and 100 writes", () => {
+  time_repeated("page, batch and 100 writes", () => {
     Page { records: given, is_over } = accounts.next_page(walk, batch)
     records.append(given)
     accounts.convert(batch)
@@ -175,7 +194,7 @@ fn walk_and_start_again(size: Size) {
   })
 
   quiet_walk = accounts.begin_walk()
-  time("page of {batch} alone", () => not accounts.next_page(quiet_walk, batch).is_over)
+  time_repeated("page of {batch} alone", () => not accounts.next_page(quiet_walk, batch).is_over)
 
   if records.size != size or records.any(record => record.value.balance != 0) {
     panic("a walk lost or doubled an entry, or showed a later write")
@@ -187,18 +206,14 @@ fn walk_and_start_again(size: Size) {
   }
 
   again.convert(size)
-  by_number = again.finish()
-  for number in 0..size {
-    key = if number % 10 == 0 { -1 - number } else { number }
-    if by_number.get(key)?.number != number { panic("an entry didn't get its key back") }
-  }
+  finish_with_midway_keys(again, size, name_offset: 0)
 }
 
 // This is the most that a walk can hold: every entry moves and is written before the first page.
 fn write_all_and_stop(size: Size) {
   var accounts = begin(size, own_number), left = size
   walk = accounts.begin_walk()
-  time("update by old key", () => {
+  time_repeated("update by old key", () => {
     left -= 1
     accounts.update(name_of(left), (edit account) => account.balance += 1) and left > 0
   })
@@ -210,30 +225,21 @@ fn write_all_and_stop(size: Size) {
   time_once("stop the walk", () => accounts.stop_walk(walk))
 }
 
-// Half of the entries start converted, and a tenth have an assigned key.
 fn rename_all_and_finish(size: Size) {
-  var accounts = begin(size, own_number), left = size
-  accounts.convert(size / 2)
-  for number in 0..size by 10 { accounts.reinstate(name_of(number), -1 - number) }
-
-  time("rename", () => {
+  var accounts = begin_midway(size), left = size
+  time_repeated("rename", () => {
     left -= 1
     accounts.rename(name_of(left), name_of(size + left))
     left > 0
   })
 
-  for number in 0..size {
-    key = if number % 10 == 0 { -1 - number } else { number }
-    if accounts.old_key_of(key) != name_of(size + number) { panic("a rename lost a key") }
-  }
-
-  if accounts.finish().size != size { panic("a rename lost or doubled an entry") }
+  finish_with_midway_keys(accounts, size, name_offset: size)
 }
 
 fn convert_and_abandon(size: Size, take new_key_for: fn(Text, Account) -> Int) {
   var accounts = begin(size, new_key_for), by_name: Map<Text, Account>? = none
   convert_all(edit accounts)
-  time("abandon {batch}", () => {
+  time_repeated("abandon {batch}", () => {
     by_name = accounts.abandon(batch)
     by_name is none
   })
