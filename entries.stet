@@ -7,21 +7,21 @@ import ./set_aside { SetAside }
 
 pub type Entries<Old: Key + Copy + Owned, New: Key + Copy + Owned, V: Owned> {
   pub readonly unconverted: Map<Old, V>,
-  pub readonly converted: Paired<Old, New, V>,
+  pub readonly converted: Paired<Old, New, V>,  // Old keys are on the left, and new on the right.
   pub readonly set_aside: SetAside<Old, New, V>,
   pub readonly roll: Roll<Old>,  // This is empty unless a walk is open.
 }
   // No entry is in two places.
   claim every old_key: Old {
     Int(@unconverted.has(old_key))
-        + Int(@converted.new_key_of(old_key) is not none)
+        + Int(@converted.right_of(old_key) is not none)
         + Int(@set_aside.new_key_of(old_key) is not none)
       <= 1
   }
 
   // A key is never both held and contested, and it takes two to contest one.
   claim every new_key, group in @set_aside.groups {
-    @converted.old_key_of(new_key) is none and group.size >= 2
+    @converted.left_of(new_key) is none and group.size >= 2
   }
 
   // Each place that the roll relies on has an entry, which isn't on the roll a second time.
@@ -53,11 +53,11 @@ pub fn Entries.get(self, old_key: Old) -> edit V? {
 
 // Returns the key that an entry has landed on, whether or not it has that key to itself.
 pub fn Entries.new_key_of(self, old_key: Old) -> read New? {
-  @converted.new_key_of(old_key) else @set_aside.new_key_of(old_key)
+  @converted.right_of(old_key) else @set_aside.new_key_of(old_key)
 }
 
 pub fn Entries.is_taken(self, new_key: New) -> Bool {
-  @converted.old_key_of(new_key) is not none or @set_aside.group(new_key) is not none
+  @converted.left_of(new_key) is not none or @set_aside.group(new_key) is not none
 }
 
 // Adds an entry under both keys. If the new key is taken, all who want it are set aside.
@@ -67,7 +67,7 @@ pub fn Entries.add(edit self, take old_key: Old, take new_key: New, take value: 
   claim @size() == (old self).size() + 1 and identical(@unconverted, old @unconverted)
   claim @agrees_except(old self, old old_key) and @has_same_roll(old self)
 
-  if @converted.old_key_of(new_key) is some(holder) {
+  if @converted.left_of(new_key) is some(holder) {
     rival = copy holder
     @pin_for_removal(rival)
     rival_value = @converted.remove(rival) else never
@@ -264,7 +264,7 @@ pub fn Entries.into_converted(take self) -> Map<New, V> {
   proved require @unconverted.is_empty() and @set_aside.size() == 0
   claim result.size == (old self).size()
   claim every new_key: New {
-    identical(result.get(new_key), (old @converted).get_by_new(new_key))
+    identical(result.get(new_key), (old @converted).get_by_right(new_key))
   }
 
   (take @converted).into_map()

@@ -5,7 +5,7 @@ fn three_entries() -> Entries<Text, Int, Int> {
 test "entries that land on one key are all set aside" {
   var entries = three_entries()
   entries.move_to("ann", 1)
-  expect entries.converted.get_by_new(1) == 10
+  expect entries.converted.get_by_right(1) == 10
 
   entries.move_to("bo", 1)
   entries.move_to("cy", 1)
@@ -18,10 +18,10 @@ test "the last entry that's left in a collision gets the key" {
   for name in ["ann", "bo", "cy"] { entries.move_to(name, 1) }
 
   expect entries.remove("ann") == 10
-  expect entries.converted.get_by_new(1) is none
+  expect entries.converted.get_by_right(1) is none
 
   entries.move_to("bo", 2)
-  expect entries.converted.get_by_new(1) == 30 and entries.converted.get_by_new(2) == 20
+  expect entries.converted.get_by_right(1) == 30 and entries.converted.get_by_right(2) == 20
   expect entries.set_aside.size() == 0 and entries.size() == 2
 }
 

@@ -16,10 +16,10 @@ pub type Roll<Old: Key + Copy + Owned> {
   unconverted: Size,
   converted: Size,
   set_aside: Size,
-  pinned: Paired<Old, Place, ()>,
+  pinned: Paired<Old, Place, ()>,  // Each key on the left is pinned to the place on its right.
 }
   claim every old_key: Old {
-    if @pinned.new_key_of(old_key) is some(place) { place.position < @left_in(place.table) }
+    if @pinned.right_of(old_key) is some(place) { place.position < @remaining_in(place.table) }
   }
 
 pub fn Roll.new(unconverted: Size, converted: Size, set_aside: Size) -> Roll<Old> {
@@ -30,11 +30,11 @@ pub fn Roll.empty() -> Roll<Old> { Roll.new(0, 0, 0) }
 
 pub fn Roll.size(self) -> Int { @unconverted + @converted + @set_aside }
 
-pub fn Roll.is_pinned(self, old_key: Old) -> Bool { @pinned.new_key_of(old_key) is not none }
+pub fn Roll.is_pinned(self, old_key: Old) -> Bool { @pinned.right_of(old_key) is not none }
 
 // The place is still on the roll, and stands for the key that's there now.
 pub fn Roll.relies_on(self, place: Place) -> Bool {
-  place.position < @left_in(place.table) and @pinned.old_key_of(place) is none
+  place.position < @remaining_in(place.table) and @pinned.left_of(place) is none
 }
 
 // Remembers the key that's in a place, if the roll needs it, so that it can move.
@@ -67,7 +67,7 @@ pub fn Roll.pop(edit self) -> (Place, Old?) {
     @is_pinned(old_key) == (result.1 != old_key and (old self).is_pinned(old_key))
   }
 
-  // Batches also work from the ends of the tables, so they often move what's left the roll.
+  // Batches also work from the ends of the tables, so they often move keys that need no pin.
   place = if @unconverted > 0 {
     @unconverted -= 1
     Place { table: :unconverted, position: @unconverted }
@@ -79,12 +79,12 @@ pub fn Roll.pop(edit self) -> (Place, Old?) {
     Place { table: :set_aside, position: @set_aside }
   }
 
-  old_key = copy (@pinned.old_key_of(place) else return (place, none))
+  old_key = copy (@pinned.left_of(place) else return (place, none))
   _ = @pinned.remove(old_key)
   (place, old_key)
 }
 
-fn Roll.left_in(self, table: Table) -> Size {
+fn Roll.remaining_in(self, table: Table) -> Size {
   match table {
     :unconverted => @unconverted
     :converted => @converted

@@ -39,7 +39,7 @@ pub fn ChangingMap.finish(edit self) -> Map<New, V> fails Unfinished {
 
   if @stage is :abandoning { fail :abandoned }
   prove every new_key: New {
-    if @entries.converted.get_by_new(new_key) is not none {
+    if @entries.converted.get_by_right(new_key) is not none {
       any old_key: Old { @holds(old_key, new_key) }
     }
   } by {

@@ -61,7 +61,7 @@ pub fn ChangingMap.get_by_new(self, new_key: New) -> read V? fails NoAnswer {
 
   if @stage is :abandoning { fail :abandoned }
   proof @storage_matches(new_key)
-  if @entries.converted.get_by_new(new_key) is some(value) { return value }
+  if @entries.converted.get_by_right(new_key) is some(value) { return value }
   @confirm_miss(new_key)
   none
 }
@@ -77,7 +77,7 @@ pub fn ChangingMap.old_key_of(self, new_key: New) -> read Old? fails NoAnswer {
 
   if @stage is :abandoning { fail :abandoned }
   proof @storage_matches(new_key)
-  if @entries.converted.old_key_of(new_key) is some(old_key) { return old_key }
+  if @entries.converted.left_of(new_key) is some(old_key) { return old_key }
   @confirm_miss(new_key)
   none
 }

@@ -5,14 +5,14 @@ proof fn ChangingMap.storage_matches(self, new_key: New) {
   require @stage is :changing
   claim @is_contested(new_key) == (@entries.set_aside.group(new_key) is not none)
   claim every old_key: Old {
-    @holds(old_key, new_key) == (@entries.converted.old_key_of(new_key) == old_key)
+    @holds(old_key, new_key) == (@entries.converted.left_of(new_key) == old_key)
   }
 
-  claim if @entries.converted.old_key_of(new_key) is some(holder) {
+  claim if @entries.converted.left_of(new_key) is some(holder) {
     @holds(holder, new_key)
-      and identical(@entries.converted.get_by_new(new_key), @entries.get(holder))
+      and identical(@entries.converted.get_by_right(new_key), @entries.get(holder))
   } else {
-    @entries.converted.get_by_new(new_key) is none
+    @entries.converted.get_by_right(new_key) is none
   }
 
   // A group's first two members are the pair that `is_contested` asks for.
