@@ -169,6 +169,7 @@ pub fn rename_is_no_ruling(edit map: Numbered, from: Text, to: Text, may_move: B
   map.rename(from, to, may_move)
 }
 
+// Every call on a change. Add a new one here, and to `Method` in rekey.tests.
 pub type Call =
   | size
   | progress
@@ -198,7 +199,11 @@ pub type Call =
   | finish
   | abandon(Size)
 
-// A generic method is proved for the types that it's called with, so this calls each of the rest.
+// Makes any one call, which does three jobs:
+// - A generic method is only proved for the types that it's called with, so this gets each proved.
+// - It claims that no call panics.
+// - It stands for whatever other callers do in `whole_walk`, and so claims that only paging,
+//   stopping or ending the change alters what an open walk owes.
 pub fn make_call(edit map: Numbered, call: Call) {
   require map.stage is not :ended
   claim never panics

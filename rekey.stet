@@ -5,6 +5,9 @@
 // other calls are in parts/, each with the types that it returns or fails with. They work on three
 // private fields: `scheme` says which new key an entry should have, `entries` stores it there, and
 // `walk` keeps what an open walk would otherwise miss.
+//
+// Add any new call to `Call` in proved.stet and to `Method` in rekey.tests. Nothing checks that you
+// have, and the proofs and the test that go through every call would leave it out.
 
 pub module
 
@@ -69,13 +72,14 @@ pub type ChangingMap<Old: Key + Copy + Owned, New: Key + Copy + Owned, V: Owned>
     }
   }
 
-  // Only a ruling, or reinstating one, overrides the caller's function.
+  // The caller's function is kept, and stays the same, until the change ends.
   claim @stage is :ended or @scheme.new_key_for is not none
   claim every pub method {
     @stage is :ended or identical(@scheme.new_key_for, old @scheme.new_key_for)
   }
 
-  // `rename` claims this for itself, following its entry from one old key to the other.
+  // Only a ruling, or reinstating one, overrides the caller's function. `rename` carries an
+  // assigned key from one old key to the other, so it has claims of its own for that.
   claim every pub method except [assign_key, reinstate, rename] {
     every old_key, assignment in @scheme.assigned {
       (old @scheme.assigned).get(old_key) == assignment
@@ -92,8 +96,8 @@ pub type ChangingMap<Old: Key + Copy + Owned, New: Key + Copy + Owned, V: Owned>
     }
   }
 
-  // An assigned key doesn't outlast its reason, whichever call does the writing. `rename` claims
-  // this for itself too.
+  // An assigned key doesn't outlast its reason, whichever call does the writing. `rename` has a
+  // claim of its own for that too.
   claim every pub method except [rename] {
     if @stage is :changing { @follows_the_function(old self) }
   }

@@ -4,6 +4,7 @@ import sim
 import tasks
 import ./tests/account_helpers { Account, Accounts, converted }
 
+// Every call on a change. Add a new one here, and to `Call` in proved.stet.
 type Method =
   | size
   | progress
