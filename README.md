@@ -25,7 +25,10 @@ fn main() {
   }
 
   // In a running program, do one batch at a time between other work.
-  while accounts.progress().unconverted > 0 { accounts.convert(1000) }
+  while accounts.stage is :changing and accounts.progress().unconverted > 0 {
+    accounts.convert(1000)
+  }
+
   Console.print("{accounts.progress()}")  // 1 of 3 converted, 2 set aside in 1 collision
 
   accounts.assign_key("bob", 9)
@@ -157,7 +160,7 @@ fn main() {
     if record.assigned_key is some(number) { again.reinstate(record.old_key, number) }
   }
 
-  while again.progress().unconverted > 0 { again.convert(1000) }
+  while again.stage is :changing and again.progress().unconverted > 0 { again.convert(1000) }
   Console.print("{again.finish().keys().sorted()}")  // [8, 9]
 }
 ```

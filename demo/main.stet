@@ -29,10 +29,15 @@ fn deposit(edit accounts: Accounts, name: Str, amount: Int) {
   }
 }
 
+// This looks at `stage` first, since batches do nothing once other code has abandoned the change.
+fn has_more_to_convert(accounts: Accounts) -> Bool {
+  accounts.stage is :changing and accounts.progress().unconverted > 0
+}
+
 // Converts everything to see what would collide, and then goes back to names.
 fn trial_run(take by_name: Map<Text, Account>) -> Map<Text, Account> {
   var accounts = Accounts.new(by_name, number_of)
-  while accounts.progress().unconverted > 0 { accounts.convert(2) }
+  while has_more_to_convert(accounts) { accounts.convert(2) }
   Console.print("A trial run gets to {accounts.progress()}, and is abandoned")
   loop {
     if accounts.abandon(2) is some(restored) { return restored }
@@ -77,7 +82,7 @@ fn main() {
 
   // A real program would do one batch between requests, or on a timer.
   Console.print("The rest convert two at a time")
-  while accounts.progress().unconverted > 0 {
+  while has_more_to_convert(accounts) {
     accounts.convert(2)
     Console.print("  {accounts.progress()}")
   }
@@ -103,7 +108,7 @@ fn main() {
   Console.print("The bank starts again from a backup of {backup.size} accounts, which hold {total}")
   accounts = start_again(backup)
   print_balance(accounts, 104)
-  while accounts.progress().unconverted > 0 { accounts.convert(2) }
+  while has_more_to_convert(accounts) { accounts.convert(2) }
 
   Console.print("The change is complete")
   by_number = accounts.finish()

@@ -1,7 +1,7 @@
 // Completes and abandons a change.
 
 import rekey { Progress }
-import ./account_helpers { Account, three_who_collide, unconverted }
+import ./account_helpers { Account, Accounts, number_of, three_who_collide, unconverted }
 
 test "completion is refused until every entry is converted and every collision is resolved" {
   var map = unconverted([("ann", 1, 0), ("anne", 1, 0), ("bo", 2, 0)])
@@ -73,4 +73,18 @@ test "while entries move back, progress counts the collisions that they've yet t
 test "abandoning before anything has converted returns the Map at once" {
   var map = unconverted([("ann", 1, 0)])
   expect map.abandon(0)?.size == 1 and map.stage is :ended
+}
+
+test "README.md's loop of batches ends at once if the change has been abandoned" {
+  by_name = Map.of(List.filled_by(10, at => at), number => ("user {number}", Account { number }))
+  var accounts = Accounts.new(by_name, number_of), batches = 0
+  accounts.convert(5)
+  expect accounts.abandon(1) is none
+
+  while accounts.stage is :changing and accounts.progress().unconverted > 0 {
+    accounts.convert(1000)
+    batches += 1
+  }
+
+  expect batches == 0 and accounts.abandon(10) == by_name
 }
