@@ -1,7 +1,10 @@
 # rekey
-A map that moves from one key scheme to another while it's in use. You give it a `Map` and a function that says what each entry's new key is. It answers to both kinds of key while entries convert, sets aside those that collide until you rule on them, and ends by giving you a plain `Map` again.
+This package lets a running program change how it looks things up, say from user names to account numbers, without a long pause.
 
-Add it with `stet add PATH/TO/rekey local/rekey`.
+You give it a `Map` and a function that says what each entry's new key is. An entry *converts*, or gets its new key, when you use it or in a small batch, and then answers to both keys. Entries that land on the same new key *collide*, and are set aside until you *rule* on them. At the end you get a plain `Map` again: by new key if you finish the change, or by old key if you abandon it.
+
+## Running a change
+In your project, run `stet add PATH/TO/rekey local/rekey`. Save this as example.stet, and run it with `stet run example.stet`. The comment after each `Console.print` is what it prints.
 
 ```stet
 import local/rekey { ChangingMap }
@@ -39,37 +42,45 @@ fn main() {
 
 demo/main.stet is a longer example, which merges two entries, handles each kind of miss and starts again from a backup.
 
+## What every user needs to know
+- **Old keys always work.** Entries are only added by old key, so that abandoning can't lose one.
+- **A miss by new key is `none` (or `false`) only when it's definite.** Otherwise the call fails, with `:not_yet_known` while entries remain unconverted, `:collision` if several have landed on that key, or `:abandoned`.
+- **A hit by new key may not be the only one.** It's given while entries remain unconverted, for writes and removals too, though one of those may yet land on the same key. If you must be sure, wait until none is unconverted.
+- **A write can move an entry** to another new key, since your function is asked again. That may start a collision, or end one by leaving just one entry in it.
+- **Your function has to answer for every entry.** If it panics on one, that entry stops every later batch, and nothing tells you which it is.
+- **A loop of batches has to look at `stage`,** as the example's does. Once other code abandons the change, `convert` does nothing, so the unconverted entries never run out.
+- **Once the change has ended, any call on it panics.** Use the `Map` that it returned. The change then holds no memory, not even your function's arguments.
+- **Move a large change, and don't copy it.** A server's `shared_state` copies it on every write (see Pauses).
+
+It's proved that no entry is lost or doubled, that a write through either key is seen through both, that a miss is called definite only when it is, and that a change can't finish with a collision unresolved. The proofs use Text old keys, Int new keys and Int values. Other types, pauses and memory are only tested. "What's proved" below has the details.
+
 ## Calls
 | Call | What it does |
 |-|-|
 | `new(map, new_key_for)` | Begins the change. If the map is in a field, pass `replace(edit @field, Map())`, or it's all copied. `new_key_for(old_key, value)` is a named function, and may hold arguments, as in `look_up(_, _, table)`. |
 | `convert(limit)`, `touch(old)` | Convert a batch, or one entry. |
-| `progress()`, `size()`, `stage` | Count the entries that are unconverted, converted and set aside, and say whether the change is `:changing`, `:abandoning` or `:ended`. |
-| `get(old)`, `put(old, value)`, `update(old, change)`, `remove(old)` | Use an entry by its old key, which always works. The first three convert it. |
-| `rename(from, to, may_move = false)` | Gives an entry another old key, and converts it. See Renaming. |
+| `progress()`, `size()`, `stage` | Count the entries, and say whether the change is `:changing`, `:abandoning` or `:ended`. |
+| `get(old)`, `put(old, value)`, `update(old, change)`, `remove(old)` | Use an entry by its old key. The first three convert it. |
 | `peek(old)`, `new_key_of(old)` | Borrow an entry's value or its new key, without converting it. |
-| `get_by_new(new)`, `update_by_new(new, change)`, `remove_by_new(new)`, `old_key_of(new)` | Use an entry by its new key. See below for a miss. |
-| `collisions(limit, max_entries)`, `colliding_on(new, max_entries)` | List what's waiting for a ruling, with at most `max_entries` entries for each collision. Leave that out to list them all. |
-| `collision_size(new)` | Counts all the entries that collide on a key, and is 0 if none do. Each `Collision` that's listed has this as its `size`. |
-| `keep_only(old, seen)` | Rules for one entry, and removes and returns its rivals. `seen` names the entries that you saw in the collision, the winner included. |
-| `assign_key(old, new)` | Rules that an entry gets a different new key. See below for how long that lasts. |
-| `begin_walk()`, `next_page(walk, limit)`, `stop_walk(walk)` | List the entries in pages, as they stood when the walk began. `walk` is the `WalkId` that `begin_walk` returned. |
-| `stop_any_walk()` | Stops whichever walk is open, in case the job that began it has died. |
+| `get_by_new(new)`, `update_by_new(new, change)`, `remove_by_new(new)`, `old_key_of(new)` | Use an entry by its new key. |
+| `rename(from, to, may_move = false)` | Gives an entry another old key, and converts it. |
+| `collisions(limit, max_entries)`, `colliding_on(new, max_entries)` | List what's waiting for a ruling. Leave out `max_entries` to list all of each collision's entries. |
+| `collision_size(new)` | Counts all the entries that collide on a key, as a listed `Collision`'s `size` does. It's 0 if none do. |
+| `keep_only(old, seen)`, `assign_key(old, new)` | Rule on a collision. |
+| `begin_walk()`, `next_page(walk, limit)`, `stop_walk(walk)`, `stop_any_walk()` | List the entries in pages, as for a backup. |
 | `reinstate(old, new)` | Puts back an assigned key after a restart. |
 | `finish()` | Drops the old keys, and returns a `Map` by new key. It fails while any collision or unconverted entry remains, or else with `:walk_open` while a walk is open. |
-| `abandon(limit)` | Gives up for good, and moves a batch back. Call it until it returns a `Map` by old key. Old keys work meanwhile. |
+| `abandon(limit)` | Gives up for good, and moves a batch back. Call it until it returns a `Map` by old key. Nothing converts meanwhile. |
 
-**A miss by new key** is `none` (or `false`) only when it's definite. Otherwise the call fails, with `:not_yet_known` while entries remain unconverted, `:collision` if several have landed on that key, or `:abandoned`.
+A `limit` is a `Size`, from 0 to 2^56, so a negative one or `Int.max_value()` panics.
 
-**A hit by new key** is given while entries remain unconverted, for writes and removals too, though one of those may yet land on the same key. If you must be sure of having the only such entry, wait until none is unconverted.
+## Ruling on a collision
+**`keep_only(winner, seen)` keeps one entry,** and removes and returns its rivals. `seen` names the entries that you saw in the collision, the winner included, in any order and with any repeats. The call fails with `:not_in_collision` if the winner isn't in one, or else with `:wrong_names` unless those are exactly the names in its collision now. A refusal changes nothing, so list the collision and decide again. Pass the list that you decided on, since a fresh one would defeat the check.
 
-**A write** asks your function again, so it can move an entry to another new key. A collision also ends when writes or removals leave just one entry in it. Entries are only added by old key, so that abandoning can't lose one.
+**`assign_key(old, new)` gives one entry a different key.** That lasts while your function gives the entry the same key as it did at the ruling. A write that changes what the function gives ends the assignment for good, and the entry moves to the function's key, where it may collide. Otherwise only a later `assign_key` or `reinstate`, a removal or abandoning ends it.
 
-**`keep_only` removes only entries that you name.** It fails with `:not_in_collision` if the winner isn't in one, or else with `:wrong_names` unless `seen` has exactly the names that are in the winner's collision now. Order and repeats don't matter. A refusal changes nothing, so list the collision and decide again. Pass the list that you decided on, since a fresh one would defeat the check.
-
-**An assigned key** lasts while your function gives that entry the same key as it did at the ruling. Any write that changes what the function gives ends the assignment for good, and the entry moves to the function's key, where it may collide. Other writes leave it alone. A later `assign_key` or `reinstate` replaces it, and a removal or abandoning forgets it.
-
-**If an update's closure fails,** what it wrote stays. `update` passes the failure on as it is. `update_by_new` can also refuse, so it keeps the two apart:
+## When an update's closure fails
+What the closure wrote stays. `update` passes its failure on as it is. `update_by_new` can also refuse, so it keeps the two apart:
 
 | `update_by_new` fails with | What happened |
 |-|-|
@@ -78,12 +89,10 @@ demo/main.stet is a longer example, which merges two entries, handles each kind 
 | `ClosureFailure.nested(inner)` | The closure failed with the `ClosureFailure` `inner`, say from another `update_by_new`. |
 | Anything else | The closure failed with that. |
 
-If a function of yours hands its own closure parameter on to `update_by_new`, declare that parameter with `fails NoAnswer | ClosureFailure | E` too. With just `fails E`, your function can still tell a refusal from an `E`, but its callers can't.
-
-**Once the change has ended,** use the `Map` that it returned. The `ChangingMap` then holds no memory, not even your function's arguments, and any call on it panics.
+If a helper of yours hands its own closure parameter on to `update_by_new`, declare that parameter with `fails NoAnswer | ClosureFailure | E`. With just `fails E`, the helper can tell a refusal from an `E` but its callers can't, so they may write twice if they try again.
 
 ## Renaming
-A rename is a write. The entry keeps its value and any assigned key, and its first name is free for anyone. It's no ruling, so an entry that's set aside stays there under its second name. Renaming an entry to the name that it has only converts it. While the change is being abandoned, a rename converts nothing, and the `Map` comes back with the latest names. Values needn't be copyable.
+A rename is a write. The entry keeps its value, which needn't be copyable, and any assigned key. Its first name is then free for anyone. An entry that's set aside stays there under its second name, and renaming an entry to the name that it has only converts it.
 
 It fails with the first of these that applies, and then changes and converts nothing:
 
@@ -91,7 +100,7 @@ It fails with the first of these that applies, and then changes and converts not
 |-|-|
 | `:no_such_entry` | No entry has `from`. |
 | `:name_taken` | Another entry has `to`. |
-| `:would_move` | Your function gives a different key under `to`, even if the entry is unconverted or has an assigned key. This doesn't apply if you pass `may_move: true`, or while the change is being abandoned. |
+| `:would_move` | Your function gives a different key under `to` than under `from`, even if the entry is unconverted or has an assigned key. This doesn't apply if you pass `may_move: true`, or while the change is being abandoned. |
 
 With `may_move: true`, such an entry moves to the function's key, where it may collide, and its assignment ends. So if your function is a table of names, allow the move and then reinstate the entry's number. Let no other call come between the two, since the entry is under the wrong key meanwhile.
 
@@ -123,7 +132,7 @@ fn main() {
 ```
 
 ## Backing up and starting again
-A walk gives one `Record` for each entry, with its `old_key`, its `value` and its `assigned_key` if it had one. It shows the map as it stood at `begin_walk`, names included, whatever you do between pages. To start again, load the records into a plain `Map`, begin a change with the same function, and reinstate each assigned key.
+A *walk* gives one `Record` for each entry, with its `old_key`, its `value` and its `assigned_key` if it had one. It shows the map as it stood at `begin_walk`, names included, whatever you do between pages. To start again, load the records into a plain `Map`, begin a change with the same function, and reinstate each assigned key.
 
 ```stet
 import local/rekey { ChangingMap, Record }
@@ -165,28 +174,29 @@ fn main() {
 }
 ```
 
-- **Pages** have at most `limit` records, in no promised order. Go by `is_over`, and not by a page's size. The page that says so may have records too.
-- **One walk is open at a time,** until a page says that it's over or it's stopped. `begin_walk` fails with `:already_open` meanwhile.
-- **A walk belongs to whoever began it.** Once it's over or stopped, `next_page` fails with `:not_open` and `stop_walk` does nothing, even while another walk is open. So if someone's `stop_any_walk` stops yours, your next page is refused, and you have to drop your records and begin again. Share an id only with code that saves to the same backup, since each record is given once.
-- **Walks of different changes aren't told apart.** Use an id only with the change that gave it, since in another it may mean someone else's walk. A copy of a change counts as another, though a walk that was open goes on in both under its id.
-- **Stop a walk that you give up on,** say because a page couldn't be saved. An open walk holds up `finish`. It also keeps a copy of each value that's written, renamed or removed before its page, and the keys of the entries that have moved. It copies no other value ahead of its page, and holds no memory once it's over or stopped.
-- **Abandoning** isn't held up. A walk goes on while entries move back, and is dropped when `abandon` returns the `Map`. The change has then ended, so paging and stopping panic as every call does. A walk that begins after abandoning shows no assigned keys.
-- **Only values that can be copied** can be walked. For others, `begin_walk` and `next_page` don't compile.
-- **`reinstate`** gives an entry a key, and converts that entry alone. It needs no collision, and if the key is taken, the entries collide. The key lasts as an assigned one does, going by the entry's value at that moment, so reinstate before you write. It fails with `:abandoned`, or else `:no_such_entry`, and then changes nothing.
+- **Reinstate every key before any use of the map.** Even a read by old key can convert an entry, which is then under the wrong key until it's reinstated. A reinstated key lasts as an assigned one does, going by the entry's value at that moment.
+- **`reinstate` needs no collision,** and makes one if the key is taken. It converts that entry alone. It fails with `:abandoned`, or else `:no_such_entry`, and then changes nothing.
+- **Go by `is_over`, and not by a page's size.** A page has at most `limit` records, in no promised order, and the one that says it's over may have some too.
+- **One walk is open at a time,** until it's over or stopped. `begin_walk` fails with `:already_open` meanwhile. `stop_any_walk` is for when the job that began one has died.
+- **Stop a walk that you give up on.** An open walk holds up `finish`. It also keeps a copy of each value that's written, renamed or removed before its page, and the keys of the entries that have moved.
+- **A walk belongs to whoever has its `WalkId`.** Once it's over or stopped, `next_page` fails with `:not_open` and `stop_walk` does nothing, even while another walk is open. So if someone stops yours, drop your records and begin again. Share an id only with code that saves to the same backup, since each record is given once.
+- **Use an id only with the change that gave it,** since in another it may mean someone else's walk. A copy of a change counts as another, though a walk that was open goes on in both under its id.
+- **Look at `stage` before you page or stop, if other code may abandon.** A walk goes on while entries move back, but once `abandon` returns the `Map`, paging and stopping panic, even for a walk that was already over. A walk that begins after abandoning shows no assigned keys.
+- **Only values that can be copied can be walked.** For others, `begin_walk` and `next_page` don't compile.
 
 ## Pauses
-No call converts more entries than you ask it to. A listing takes time in proportion to what it lists, and `keep_only` to the names that you give it. In a native build, only these calls take time in proportion to the map's size, as a plain `Map` does when it grows or is freed:
-- The one that sets up the new tables, when a few entries have reached them.
-- One that makes a table grow because entries were added, set aside, assigned keys or had them reinstated.
-- One that ends a collision that was ever large, which frees its table of names. That can be any write, removal, ruling or `reinstate`, or a batch of abandoning.
-- The one that ends the change, which frees the keys and tables that are no longer needed, and whatever your function holds.
-
-A walk adds two pauses. Its own tables start empty, and grow in the calls that move, write or remove entries which it has yet to give, batches included. They're freed by its last page, by the call that stops it or by the `abandon` that drops it. Otherwise a page takes time in proportion to the number that you ask for.
+No call converts more entries than you ask it to. A listing or a page takes time in proportion to what you ask for, and `keep_only` to the names that you give it. In a native or Wasm build, only these calls take time in proportion to the map's size, as a plain `Map` does when it grows or is freed:
+- The call that sets up the new tables, when a few entries have reached them.
+- A call that makes a table grow because entries were added, set aside, assigned keys or had them reinstated.
+- A call that ends a collision that was ever large, which frees its table of names. That can be any write, removal, ruling or `reinstate`, or a batch of abandoning.
+- A call that makes a walk's own tables grow, by moving, writing or removing entries that the walk has yet to give. That can be a batch too.
+- The call that frees a walk's tables, which is its last page, the call that stops it or the `abandon` that drops it.
+- The call that ends the change, which frees the keys and tables that are no longer needed, and whatever your function holds.
 
 How you keep and build a change can add more:
-- **Copying it** copies every entry, and dropping one frees them all. A copy also lacks the room that the original set aside, so any call that converts an entry there or moves one back may make a table grow. To avoid that, move the change and don't copy it.
+- **Copying it** copies every entry, and dropping one frees them all. A copy also lacks the room that the original set aside, so any call that converts an entry there or moves one back may make a table grow.
 - **In a server's `shared_state`, every write copies the whole change,** which takes about 35 ms at 1 million entries. So does each batch, page or `get`, since they edit it too. Keep a large change behind a `shared` or `locked` port of your own, or in one task behind server/mailbox, where it's edited in place. A panic in your function or closure then costs more than one request (`stet doc SHARING.changing`).
-- **Built as JavaScript, any call can pause,** again and again. No room is set aside there, and the engine rebuilds its tables and collects garbage when it chooses. At 1 million entries, the longest batches took 50 to 320 ms, and the longest write during a walk took 800 ms. A Wasm build pauses where a native one does.
+- **Built as JavaScript, any call can pause,** again and again, since the engine rebuilds its tables and collects garbage when it chooses. At 1 million entries, the longest batches took 50 to 320 ms, and the longest write during a walk took 800 ms.
 
 These are one machine's times from a native build of test/large.stet, with Text keys that change to Ints.
 
@@ -206,67 +216,39 @@ These are one machine's times from a native build of test/large.stet, with Text 
 | `stop_walk` after that | 20 ms | 130 ms |
 | For comparison, a plain `Map`'s longest insert | 4 ms | 160 ms |
 
-Growing and freeing depend on how the machine gives out memory. On another, the update that ends the collision took 6 ms and 60 ms.
+The time to grow or free a table depends on your program as well as the machine, so measure your own. On one machine, at 1 million entries, the update that ends a large collision took under 1 ms in test/large.stet and 9 ms in another program. It has taken up to 60 ms at 10 million.
 
 ## What's proved
 These are proved for Text old keys, Int new keys and Int values, with any table as the key function. What they say about new keys, assigned keys and collisions holds until you abandon the change. After that, every lookup, write or removal by new key is refused.
 
-**Entries and keys**
-- No entry is ever doubled. Converting, a refused call and each batch of abandoning leave every value as it was.
-- A write or a removal leaves every other entry's value and new key alone.
-- What you write through either key, you then read through the old key, and through the new one unless it's in a collision. An update is applied once, to the entry's current value. Both hold even if its closure fails after it has written.
-- A converted entry is under the key that your function gives for its current value, or the one that you assigned or reinstated.
-- An assigned key lasts until you replace it, remove the entry or write something that changes what your function gives for it. After such a write the entry has the function's key, and the assignment doesn't come back.
-- A miss by new key is called definite exactly when no entry is unconverted and none has that key.
-
-**Renaming**
-- A rename succeeds exactly when the entry exists, no other has the second name, and either your function gives the same key under both names, you allow the move or the change is abandoned. A refusal changes nothing.
-- Unless you allow the move, the entry is then under the new key that it had, or would have converted to.
-- It adds, loses and overwrites no entry, changes no value and leaves every other entry's keys alone. It converts its entry, unless the change is abandoned.
-- If your function gives the same key under both names, the entry keeps its assigned key. If it had already converted, no collision starts or ends.
-
-**Collisions**
-- A key that two entries have landed on finds neither, and converting never ends a collision.
-- `keep_only` succeeds exactly when the winner is in a collision and you name just the entries that are in it. It removes no entry that you didn't name, and hands back every one that it removes. `assign_key` removes none.
-- `collisions` lists as many as you ask for, or all that there are, each once and with its full size.
-- Both ways of listing show as many of a collision's entries as you ask for, or all of them, each once, and no other entry.
-
-**Batches and endings**
-- `convert` and `abandon` move exactly as many entries as you ask for, or all that remain. No other call converts more than one.
-- No entry moves back until you abandon. After that, `convert` does nothing, and no call adds to what has to move back.
-- All of `progress`'s counts are right until you abandon. After that, its total and its count of unconverted entries are proved, and the rest is only tested.
-- `finish` succeeds exactly when nothing is unconverted or in a collision, no walk is open and the change isn't abandoned.
-- `finish`'s `Map` has every entry under its new key, and `abandon`'s has every entry under its old key. Neither has anything else.
-
-**Walks and restarts**
-- A walk that tells you it's over has given you exactly the entries that were there when it began, each once, with the value and assigned key that it had then. That holds whatever is done between pages, even if other callers stop it and begin their own, so long as only you page with its id. A walk that begins after abandoning gives no assigned keys.
-- Once a walk is over or stopped, paging it is refused and stopping it changes nothing, even while another is open. That lasts until its id comes round again, after 2^64 more walks.
-- Each page gives as many records as you ask for, or all that remain, and no call adds to those. The walk is over exactly when none remain.
-- Beginning a walk, paging and stopping change no entry and convert none.
-- `reinstate` puts its entry under that key, and leaves every value and every other entry's key alone.
-- Starting again from a walk restores every entry's value and assigned key. Once converted, each entry has the new key that it had, or would have converted to. For that, the walk has to begin before any abandoning, and you have to use the same function and reinstate every key before you use the map. Saving and loading the records is up to you.
-
-**Refusals and panics**
-- Each refusal gives the right reason, and `finish`'s gives the right number. One case is only tested: that `update_by_new` refuses with `:not_yet_known`, and doesn't report that as your closure's failure.
-- When `update_by_new` fails with a `NoAnswer`, nothing has changed. If your closure fails with a `NoAnswer`, that same one comes back in a `ClosureFailure`. This doesn't carry over to a helper of yours that takes a closure with just `fails E` (see Calls). If its callers try again after a `NoAnswer`, they may write twice.
-- No lookup, write, rename, ruling, reinstating, batch or step of a walk panics, unless your own function or closure does, the change has ended or a `limit` is out of range. A `limit` is a `Size`, from 0 to 2^56, so a negative one or `Int.max_value()` panics.
+- **No entry is doubled or lost.** Converting, a refused call and each batch of abandoning leave every value as it was. A write or a removal leaves every other entry's value and new key alone. `finish`'s `Map` has just the entries under their new keys, and `abandon`'s has just the entries under their old ones.
+- **What you write through either key, you read through both,** unless the new one is in a collision. An update is applied once, to the entry's current value. Both hold even if its closure fails after it has written.
+- **A converted entry is under the key that your function gives** for its current value, or under one that you assigned or reinstated. That one lasts until you replace it, remove the entry or write something that changes what the function gives.
+- **A miss by new key is called definite** exactly when no entry is unconverted and none has that key.
+- **The map never picks a winner.** A key that two entries have landed on finds neither, and converting never ends a collision. `keep_only` succeeds exactly when you name just the entries in the winner's collision, removes no other, and hands back each that it removes. A listing shows as many collisions and entries as you ask for, or all of them, each once.
+- **A rename succeeds exactly when none of its three refusals applies.** It adds, loses and overwrites no entry, and changes no value. Unless you allow a move, the entry keeps any assigned key, and is under the new key that it had or would have converted to.
+- **`convert` and `abandon` move as many entries as you ask for,** or all that remain, and no other call converts more than one. Once you abandon, `convert` does nothing, and no call adds to what has to move back.
+- **`progress`'s counts are right.** Once you abandon, only its total and its count of unconverted entries are proved, and the rest is tested.
+- **`finish` succeeds exactly when** nothing is unconverted or in a collision, no walk is open and the change isn't abandoned.
+- **A walk that says it's over has given you exactly the entries that were there when it began,** each once and as it then was, whatever other callers did, so long as only you page with its id. Each page gives as many as you ask for, or all that remain, and no call adds to those. Walking changes and converts no entry. Once a walk is over or stopped, its id does nothing until it comes round again, after 2^64 more walks.
+- **Starting again from a walk restores every value and assigned key,** and each entry converts to the key that it had or would have had. The walk has to begin before any abandoning, and you have to use the same function and reinstate every key before any use. Saving and loading the records is up to you.
+- **Each refusal gives the right reason, and changes nothing.** If `update_by_new`'s closure fails with a `NoAnswer`, that comes back in a `ClosureFailure`. That its own `:not_yet_known` doesn't come back in one is only tested.
+- **No call on a change panics,** unless your own function or closure does, the change has ended or a `limit` is out of range.
 
 ### Where the proofs stop
-The proofs about `update` and `update_by_new` cover a few closures, and not every one that you could write. Those assign a value or add to it, and may then fail with a type of their own. For `update_by_new`, one also assigns and then fails with any `NoAnswer`. They're in proved.stet.
-
-The proofs count the entries that a call moves, and say nothing of the time or memory that it takes.
+The proofs about `update` and `update_by_new` cover the few closures in proved.stet, and not every one that you could write. Those assign a value or add to it, and may then fail with a type of their own. For `update_by_new`, one also assigns and then fails with any `NoAnswer`.
 
 Your own program doesn't inherit the proofs. If it says `must not panic`, its release is rejected at calls such as `put` and `convert`. Use `must only panic explicitly`, and put `claim never panics` on the functions that make those calls.
 
-`stet prove` also proves the package as the demo and test/large.stet use it. If one of those doesn't call a method, it lists that method's proof steps as "not proved, since this program doesn't build their code". That's only about that program, since proved.stet calls every method. But each program in this folder has to call `begin_walk`, or the prover can't read the function that a walk copies with. An importer needn't.
-
 ## What's only tested
-- **Pauses,** with Int keys and values. On 100,000 entries, test/work.sh checks that each kind of call, given a small batch, listing or ruling, takes no more work than converting about 30 entries, and that setting up the new tables takes under 2% of the work of converting them all. tests/memory.tests checks that `new` asks for no memory beyond the new tables' room, and that converting or renaming without collisions, `finish` and `abandon` ask for none. So no table is copied, rebuilt or grown there. It also checks that a listing asks for no more memory because its collision is larger.
-- **What a walk copies.** tests/memory.tests checks that `begin_walk` asks for no memory, and that each value is copied once, at its page or by the first call that writes, renames or removes it before then.
-- **That a change holds no memory once it has ended,** nor a walk once it's over or stopped (tests/memory.tests).
-- **Other types of key and value,** including values that can't be copied. tests/model.tests compares generated calls with a plain list.
-- **That a closure's own `ClosureFailure` comes back whole,** as when one `update_by_new` is inside another.
-- **Keeping an entry's number by a rename and then `reinstate`,** though each of those calls is proved by itself.
-- **The messages** that progress and refusals print.
+- **Pauses are tested by counting work and memory,** with Int keys and values. On 100,000 entries, test/work.sh checks that each kind of small call takes no more work than converting about 30 entries, and that setting up the new tables takes under 2% of the work of converting them all. tests/memory.tests checks that `new` only asks for the new tables' room, and that converting or renaming without collisions, `finish` and `abandon` ask for no memory. Nor does a listing ask for more because its collision is larger.
+- **What a walk copies and what's freed are tested** in tests/memory.tests. `begin_walk` asks for no memory, and each value is copied once, at its page or by the first call that writes, renames or removes it before then. A walk holds no memory once it's over or stopped, nor a change once it has ended.
+- **Other types of key and value are tested,** including values that can't be copied. tests/model.tests compares generated calls with a plain list.
+- **A few smaller things are tested:** the messages that progress and refusals print, that a closure's own `ClosureFailure` comes back whole, keeping a number by a rename and then `reinstate`, and this page's examples. test/importer.sh checks that one importing program can prove that its calls never panic.
 
-The times above are only measured, and so is that calls are no slower for walks when none is open. test/large.stet checks that a million entries come through, and doesn't check its times. That a change isn't used after it has ended is checked on every call.
+The times above are only measured, and so is that calls are no slower for walks when none is open. test/large.stet checks that a million entries come through, but not how fast. That a change isn't used after it has ended is checked on every call.
+
+## Working on the package
+Start at the top of rekey.stet, which says where everything is, and at NOTES.md, which has the rules. A change has to pass `stet prove --thorough` and `stet test --thorough --scripts`.
+
+`stet prove` also proves the package as the demo and test/large.stet use it, and reports the proof steps of a method that one doesn't call as "not proved, since this program doesn't build their code". That's harmless, since proved.stet calls every method. But each program in this folder has to call `begin_walk`, or the prover can't read the function that a walk copies with. An importer needn't.
