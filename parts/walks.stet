@@ -134,7 +134,8 @@ fn ChangingMap.save_assigned_key_for_walk(edit self, old_key: Old) {
 }
 
 // The roll is empty unless a walk is open, but asking it takes lookups that most calls can skip.
-fn ChangingMap.is_owed(self, old_key: Old) -> Bool {
+// This is inline since every write asks it.
+inline fn ChangingMap.is_owed(self, old_key: Old) -> Bool {
   @walk.is_open and @entries.is_on_roll(old_key)
 }
 
